@@ -1,0 +1,43 @@
+// What a user can choose, and the days that follow from their time zone.
+
+import time { Date, DayNumber }
+
+// A hundred years, so that a due date always fits in the calendar.
+internal const longest_interval = 36_500
+
+const first_day = -719_162  // 0001-01-01
+const last_day = 2_896_372  // 9899-12-31, which leaves room for the longest interval.
+
+pub type Days = Int where 1 <= it <= longest_interval
+pub type Minutes = Int where 1 <= it <= 24 * 60
+pub type Hour = Int where 0 <= it <= 23
+pub type UtcOffset = Int where -18 * 60 <= it <= 18 * 60
+
+// If a step could be shorter than the one before, a better grade could bring an item back sooner.
+pub type Steps = List<Minutes> where not it.is_empty() and it.is_sorted()
+
+pub data Settings {
+  // The most different items to review in a day, and how many of those may be new.
+  daily_limit: Size = 200,
+  new_limit: Size = 20,
+  step_minutes: Steps = [1, 10],
+  max_interval_days: Days = longest_interval,
+  // A day begins at this hour of local time, which is this many minutes ahead of UTC.
+  day_start_hour: Hour = 0,
+  utc_offset_minutes: UtcOffset = 0,
+}
+
+// A day on which reviews can take place, counted from 1970-01-01.
+internal type Day = Int where first_day <= it <= last_day
+
+// Returns the user's day that a moment falls in, or none if it's outside the years 1 to 9899.
+internal fn Settings.day_of(self, moment: Moment) -> Day? {
+  claim if result is some(day) { @start_of(day) <= moment < @start_of(day + 1) }
+  claim (result is not none) == (@start_of(first_day) <= moment < @start_of(last_day + 1))
+
+  Day.of((moment - @start_of(0)).micros().floor_div(24h.micros()))
+}
+
+internal fn Settings.start_of(self, day: DayNumber) -> Moment {
+  Moment.from_seconds(((day * 24 + @day_start_hour) * 60 - @utc_offset_minutes) * 60)
+}
