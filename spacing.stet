@@ -3,6 +3,7 @@
 pub module
 
 import ./config
+import ./item
 
 pub type Settings = config.Settings
 pub type Steps = config.Steps
@@ -10,3 +11,52 @@ pub type Minutes = config.Minutes
 pub type Days = config.Days
 pub type UtcOffset = config.UtcOffset
 pub type Hour = config.Hour
+pub type Item = item.Item
+pub type Stage = item.Stage
+pub type Learning = item.Learning
+pub type LongTerm = item.LongTerm
+pub type Ease = item.Ease
+
+// Why a call was refused. A call that's refused changes nothing.
+pub type Refusal = duplicate_id | unknown_id
+
+Refusal is Shown {
+  fn text(self) -> Text {
+    match self {
+      :duplicate_id => "the deck already has an item with that id"
+      :unknown_id => "the deck has no item with that id"
+    }
+  }
+}
+
+// One person's items, each under an id that the caller chooses. The content stays with the caller.
+pub type Deck { pub settings: Settings, pub readonly items: Map<Text, Item> }
+
+pub fn Deck.new(take settings: Settings = Settings {}) -> Deck { Deck { settings, items: Map() } }
+
+// Adds a new item. It's a sibling of any others in its group.
+pub fn Deck.add(edit self, id: Str, take group: Text? = none) fails Refusal {
+  claim fails == (old @items).has(id)
+  claim if fails { identical(self, old self) } else { @items.get(id) == Item { group: old group } }
+  claim every other: Text { other == id or @items.get(other) == (old @items).get(other) }
+
+  if @items.has(id) { fail :duplicate_id }
+  @items[id] = Item { group }
+}
+
+// Moves an item to a group, or out of its group if that's none. Its schedule stays as it is.
+pub fn Deck.set_group(edit self, id: Str, take group: Text?) fails Refusal {
+  claim every each: Text { @items.get(each)?.stage == (old @items).get(each)?.stage }
+
+  edit found = @items.get(id) else fail :unknown_id
+  found.group = group
+}
+
+// Removes the items that have these ids, in one pass over the deck.
+pub fn Deck.remove(edit self, ids: [Str]) fails Refusal {
+  if not ids.all(id => @items.has(id)) { fail :unknown_id }
+
+  // Unlike `swap_remove`, this keeps the order in which new items will be started.
+  removed = Set.of(ids)
+  @items.retain((id, _) => not removed.has(id))
+}

@@ -1,0 +1,21 @@
+// What's known about one item.
+
+import time { Date }
+import ./config { Days }
+
+// How much an easy review multiplies an interval by, in percent.
+pub type Ease = Int where min_ease <= it <= max_ease
+
+internal const min_ease = 130
+internal const max_ease = 300
+
+pub type Stage = new | learning(Learning) | long_term(LongTerm)
+
+// `interval` is the one that the item will get once it has passed the last step.
+pub data Learning { step: Size, due: Moment, interval: Days }
+
+// `interval` is the number of days from the last review to the due date.
+pub data LongTerm { due: Date, interval: Days }
+
+// Items that have the same group are siblings.
+pub data Item { group: Text? = none, stage: Stage = :new, ease: Ease = 250 }
