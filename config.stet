@@ -41,3 +41,6 @@ internal fn Settings.day_of(self, moment: Moment) -> Day? {
 internal fn Settings.start_of(self, day: DayNumber) -> Moment {
   Moment.from_seconds(((day * 24 + @day_start_hour) * 60 - @utc_offset_minutes) * 60)
 }
+
+// A moment, and the user's day that it falls in.
+internal data Now { moment: Moment, day: Day }

@@ -1,7 +1,7 @@
 // What's known about one item.
 
 import time { Date }
-import ./config { Days }
+import ./config { Days, Now, Settings }
 
 // How much an easy review multiplies an interval by, in percent.
 pub type Ease = Int where min_ease <= it <= max_ease
@@ -19,3 +19,22 @@ pub data LongTerm { due: Date, interval: Days }
 
 // Items that have the same group are siblings.
 pub data Item { group: Text? = none, stage: Stage = :new, ease: Ease = 250 }
+
+// Returns when the item's next review is due, or none if it's new. An item in long-term review is
+// due from the start of its day.
+internal fn Item.due(self, settings: Settings) -> Moment? {
+  match @stage {
+    :new => none
+    :learning(learning) => learning.due
+    :long_term(long_term) => settings.start_of(long_term.due.day_number())
+  }
+}
+
+// Whether the item is new or has come due.
+internal fn Item.is_ready(self, now: Now) -> Bool {
+  match @stage {
+    :new => true
+    :learning(learning) => learning.due <= now.moment
+    :long_term(long_term) => long_term.due.day_number() <= now.day
+  }
+}

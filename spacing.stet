@@ -2,8 +2,9 @@
 
 pub module
 
-import ./config
+import ./config { Now }
 import ./item
+import ./schedule
 
 pub type Settings = config.Settings
 pub type Steps = config.Steps
@@ -16,15 +17,18 @@ pub type Stage = item.Stage
 pub type Learning = item.Learning
 pub type LongTerm = item.LongTerm
 pub type Ease = item.Ease
+pub type Grade = schedule.Grade
 
 // Why a call was refused. A call that's refused changes nothing.
-pub type Refusal = duplicate_id | unknown_id
+pub type Refusal = duplicate_id | unknown_id | not_due | time_out_of_range
 
 Refusal is Shown {
   fn text(self) -> Text {
     match self {
       :duplicate_id => "the deck already has an item with that id"
       :unknown_id => "the deck has no item with that id"
+      :not_due => "that item isn't due yet"
+      :time_out_of_range => "the time has to be in the years 1 to 9899"
     }
   }
 }
@@ -59,4 +63,39 @@ pub fn Deck.remove(edit self, ids: [Str]) fails Refusal {
   // Unlike `swap_remove`, this keeps the order in which new items will be started.
   removed = Set.of(ids)
   @items.retain((id, _) => not removed.has(id))
+}
+
+// Returns when an item's next review is due, which may be in the past. A new item has no due time.
+pub fn Deck.due(self, id: Str) -> Moment? fails Refusal {
+  found = @items.get(id) else fail :unknown_id
+  found.due(@settings)
+}
+
+// Returns when the item would next be due if it were given this grade now, as for a button's label.
+pub fn Deck.preview(self, id: Str, grade: Grade, moment: Moment) -> Moment fails Refusal {
+  @item_after(id, grade, @now_at(moment)).due(@settings) else panic("a graded item isn't new")
+}
+
+// Records a review, and returns when the item is next due.
+pub fn Deck.review(edit self, id: Str, grade: Grade, moment: Moment) -> Moment fails Refusal {
+  claim if fails { identical(self, old self) }
+  claim if succeeds {
+    result == (old self).preview(id, grade, moment) and @due(id) == result
+  }
+
+  claim every other: Text { other == id or @items.get(other) == (old @items).get(other) }
+
+  @items[id] = @item_after(id, grade, @now_at(moment))
+  @due(id) else panic("a graded item isn't new")
+}
+
+fn Deck.item_after(self, id: Str, grade: Grade, now: Now) -> Item fails Refusal {
+  found = @items.get(id) else fail :unknown_id
+  if not found.is_ready(now) { fail :not_due }
+  schedule.after_review(found, grade, now, @settings)
+}
+
+fn Deck.now_at(self, moment: Moment) -> Now fails Refusal {
+  day = @settings.day_of(moment) else fail :time_out_of_range
+  Now { moment, day }
 }

@@ -1,3 +1,5 @@
+import ./helpers { at }
+
 test "an id can only be added once" {
   var deck = Deck.new()
   deck.add("cat", "animals")
@@ -21,4 +23,25 @@ test "removing items keeps the others in order, and an unknown id removes nothin
   expect deck.remove(["b", "z"]) fails :unknown_id
   deck.remove(["c", "a", "c"])
   expect deck.items.keys() == ["b", "d", "e"]
+}
+
+test "a review schedules what its preview said" {
+  var deck = Deck.new()
+  deck.add("cat")
+  expect deck.due("cat") is none
+  expect deck.preview("cat", :easy, at("2027-03-01 09:00")) == at("2027-03-01 09:10")
+  expect deck.review("cat", :easy, at("2027-03-01 09:00")) == at("2027-03-01 09:10")
+  expect deck.review("cat", :easy, at("2027-03-01 09:10")) == at("2027-03-02 00:00")
+  expect deck.due("cat") == at("2027-03-02 00:00")
+}
+
+test "a review that's early, repeated, unknown or off the calendar is refused" {
+  var deck = Deck.new()
+  deck.add("cat")
+  _ = deck.review("cat", :easy, at("2027-03-01 09:00"))
+  expect deck.review("cat", :easy, at("2027-03-01 09:00")) fails :not_due
+  expect deck.review("cat", :easy, at("2027-03-01 09:09")) fails :not_due
+  expect deck.review("dog", :easy, at("2027-03-01 09:10")) fails :unknown_id
+  expect deck.review("cat", :easy, at("9900-01-01 00:00")) fails :time_out_of_range
+  expect deck.due("dog") fails :unknown_id
 }
