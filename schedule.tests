@@ -2,7 +2,8 @@ import ./helpers { at, due_on }
 
 fn reviewed(item: Item, grade: Grade, when: Str, settings: Settings = Settings {}) -> Item {
   day = settings.day_of(at(when)) else panic("tests use ordinary dates")
-  after_review(item, grade, Now { moment: at(when), day }, settings)
+  now = Now { moment: at(when), day }
+  Scheduler { now, settings, forecast: Forecast {} }.after_review(item, grade)
 }
 
 fn on_step(step: Size, due: Str, interval: Days = 1) -> Item {
@@ -76,4 +77,40 @@ test "no interval is longer than the user's maximum" {
 test "the longest delay, on the last day, still gives a date" {
   after = reviewed(due_on("0001-01-01", 36_500), :easy, "9899-12-31 23:59")
   expect after.stage == due_on("9999-12-07", 36_500).stage
+}
+
+// Reviews an item that's due on day 0, when every later day is busy apart from the free ones.
+fn nudged_interval(item: Item, grade: Grade, free: [Int], max_interval_days: Days = 1000) -> Days {
+  var forecast = Forecast {}
+  for day in 1..1000 {
+    if not free.has(day) { forecast.items[day] = 9 }
+  }
+
+  now = Now { moment: Moment.epoch(), day: 0 }
+  scheduler = Scheduler { now, settings: Settings { max_interval_days }, forecast }
+  :long_term(after) = scheduler.after_review(item, grade).stage else panic("it was passed")
+  after.interval
+}
+
+test "easy isn't nudged to before hard" {
+  // Hard aims for 24 days and easy for 26, and each can move by two.
+  item = Item { ..due_on("1970-01-01", 20), ease: 130 }
+  for free in 20..30 {
+    expect nudged_interval(item, :hard, [free]) <= nudged_interval(item, :easy, [free])
+  }
+
+  expect nudged_interval(item, :hard, [22, 28]) == 22
+  expect nudged_interval(item, :easy, [22, 28]) == 28
+}
+
+test "a nudge doesn't stop an interval from growing" {
+  expect nudged_interval(due_on("1970-01-01", 4), :hard, [4]) == 5
+}
+
+test "an interval at the maximum is nudged back, and never past it" {
+  expect nudged_interval(due_on("1970-01-01", 30), each(:hard, :easy), [28, 31], 30) == 28
+}
+
+test "a relearned item is nudged too" {
+  expect nudged_interval(on_step(1, "1970-01-01 00:00", 10), :easy, [11]) == 11
 }

@@ -3,8 +3,9 @@
 pub module
 
 import ./config { Now }
+import ./forecast { Forecast }
 import ./item
-import ./schedule
+import ./schedule { Scheduler }
 
 pub type Settings = config.Settings
 pub type Steps = config.Steps
@@ -92,7 +93,8 @@ pub fn Deck.review(edit self, id: Str, grade: Grade, moment: Moment) -> Moment f
 fn Deck.item_after(self, id: Str, grade: Grade, now: Now) -> Item fails Refusal {
   found = @items.get(id) else fail :unknown_id
   if not found.is_ready(now) { fail :not_due }
-  schedule.after_review(found, grade, now, @settings)
+  forecast = Forecast.of(@items, found.group, now.day)
+  Scheduler { now, settings: @settings, forecast }.after_review(found, grade)
 }
 
 fn Deck.now_at(self, moment: Moment) -> Now fails Refusal {

@@ -1,4 +1,4 @@
-import ./helpers { at }
+import ./helpers { at, due_on }
 
 test "an id can only be added once" {
   var deck = Deck.new()
@@ -44,4 +44,15 @@ test "a review that's early, repeated, unknown or off the calendar is refused" {
   expect deck.review("dog", :easy, at("2027-03-01 09:10")) fails :unknown_id
   expect deck.review("cat", :easy, at("9900-01-01 00:00")) fails :time_out_of_range
   expect deck.due("dog") fails :unknown_id
+}
+
+test "items that are reviewed together are spread over the nearby days" {
+  var deck = Deck.new(), counts = Map<Moment, Int>()
+  for n in 0..70 { deck.items["{n}"] = due_on("2027-03-01", 12) }
+  for n in 0..70 {
+    counts.increment(deck.review("{n}", :easy, at("2027-03-01 09:00")))
+  }
+
+  expect counts.values() == [10, 10, 10, 10, 10, 10, 10]
+  expect counts.keys().min() == at("2027-03-28 00:00")
 }

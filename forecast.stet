@@ -1,0 +1,56 @@
+// Nudges a due date toward a lighter day.
+
+import ./config { Day, Days }
+import ./item { Item }
+
+// The furthest that a due date is ever moved, in days.
+const max_slack = 7
+
+// How busy each day is from the point of view of one item, by day number.
+internal data Forecast { items: Map<Int, Int> = Map(), siblings: Map<Int, Int> = Map() }
+
+// Counts the long-term reviews that are due on each day after today, and those of one group.
+internal fn Forecast.of(items: Map<Text, Item>, group: Text?, today: Day) -> Forecast {
+  var forecast = Forecast {}
+  for _, item in items {
+    :long_term(long_term) = item.stage else continue
+    day = long_term.due.day_number()
+    if day <= today { continue }
+    forecast.items.increment(day)
+    if group is not none and item.group == group { forecast.siblings.increment(day) }
+  }
+
+  forecast
+}
+
+// Returns the interval from `shortest` to `longest` that's within the target's slack and ends on
+// the lightest day. Of days that tie, it takes the closest to the target, and then the earlier.
+internal fn Forecast.nudge(self, today: Day, target: Days, shortest: Days, longest: Days) -> Days {
+  require shortest <= min(target + slack(target), longest) and target <= longest
+  claim shortest <= result <= longest and (result - target).abs() <= slack(target)
+  claim every other in shortest..longest + 1 {
+    if (other - target).abs() <= slack(target) { @load(today + result) <= @load(today + other) }
+  }
+
+  first = max(target - slack(target), shortest)
+  var best = first
+  for interval in first + 1..min(target + slack(target), longest) + 1 {
+    if (@load(today + interval), (interval - target).abs())
+        < (@load(today + best), (best - target).abs()) {
+      best = interval
+    }
+  }
+
+  best
+}
+
+// Siblings weigh most, since all but one of those that share a day will be postponed.
+fn Forecast.load(self, day: Int) -> (Int, Int) {
+  (@siblings.get(day) else 0, @items.get(day) else 0)
+}
+
+// How far an interval may be nudged either way: a tenth of it, from a day up to a week. A day is
+// too much of an interval of one or two.
+internal fn slack(interval: Days) -> Int {
+  if interval < 3 { 0 } else { (interval / 10).clamp(1, max_slack) }
+}
