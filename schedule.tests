@@ -1,13 +1,9 @@
-import ./helpers { at, due_on }
+import ./helpers { at, due_on, on_step }
 
 fn reviewed(item: Item, grade: Grade, when: Str, settings: Settings = Settings {}) -> Item {
   day = settings.day_of(at(when)) else panic("tests use ordinary dates")
   now = Now { moment: at(when), day }
   Scheduler { now, settings, forecast: Forecast {} }.after_review(item, grade)
-}
-
-fn on_step(step: Size, due: Str, interval: Days = 1) -> Item {
-  Item { stage: :learning(Learning { step, due: at(due), interval }) }
 }
 
 test "easy moves on a step, hard repeats it and failed starts again" {

@@ -5,6 +5,7 @@ pub module
 import ./config { Now }
 import ./forecast { Forecast }
 import ./item
+import ./queue
 import ./schedule { Scheduler }
 
 pub type Settings = config.Settings
@@ -19,6 +20,7 @@ pub type Learning = item.Learning
 pub type LongTerm = item.LongTerm
 pub type Ease = item.Ease
 pub type Grade = schedule.Grade
+pub type Queue = queue.Queue
 
 // Why a call was refused. A call that's refused changes nothing.
 pub type Refusal = duplicate_id | unknown_id | not_due | time_out_of_range
@@ -70,6 +72,11 @@ pub fn Deck.remove(edit self, ids: [Str]) fails Refusal {
 pub fn Deck.due(self, id: Str) -> Moment? fails Refusal {
   found = @items.get(id) else fail :unknown_id
   found.due(@settings)
+}
+
+// Returns what's left to review today. Ask again after each review, since learning steps come back.
+pub fn Deck.queue(self, moment: Moment) -> Queue fails Refusal {
+  queue.build(@items, @now_at(moment), @settings)
 }
 
 // Returns when the item would next be due if it were given this grade now, as for a button's label.

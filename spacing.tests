@@ -56,3 +56,22 @@ test "items that are reviewed together are spread over the nearby days" {
   expect counts.values() == [10, 10, 10, 10, 10, 10, 10]
   expect counts.keys().min() == at("2027-03-28 00:00")
 }
+
+test "an empty deck has an empty queue" {
+  expect Deck.new().queue(at("2027-03-01 09:00")) == Queue { ready: [], next_step: none }
+}
+
+test "the queue says when to come back for a learning step, if that's today" {
+  var deck = Deck.new()
+  for id in ["cat", "dog"] { deck.add(id) }
+  _ = deck.review("cat", :easy, at("2027-03-01 09:00"))
+  _ = deck.review("dog", :failed, at("2027-03-01 09:00"))
+  expect deck.queue(at("2027-03-01 09:00")).ready.is_empty()
+  expect deck.queue(at("2027-03-01 09:00")).next_step == at("2027-03-01 09:01")
+  expect deck.queue(at("2027-03-01 09:01")).ready == ["dog"]
+  expect deck.queue(at("2027-03-01 09:01")).next_step == at("2027-03-01 09:10")
+
+  _ = deck.review("cat", :hard, at("2027-03-01 23:55"))
+  expect deck.queue(at("2027-03-01 23:55")).next_step is none
+  expect deck.queue(at("2027-03-02 00:00")).ready == ["dog", "cat"]
+}
