@@ -44,3 +44,5 @@ internal fn Settings.start_of(self, day: DayNumber) -> Moment {
 
 // A moment, and the user's day that it falls in.
 internal data Now { moment: Moment, day: Day }
+
+internal fn Now.date(self) -> Date { Date.from_day_number(@day) }

@@ -1,20 +1,46 @@
 // Builds the day's queue.
 
+import ./allowance { Allowance, DayLog }
 import ./config { Now, Settings }
 import ./item { Item }
-import ./order { is_in_order, most_urgent_first }
+import ./order { is_in_order, may_precede, most_urgent_first }
 
 pub data Queue {
   // The ids of the items to review now, with the most urgent first.
   ready: List<Text>,
+  // The ids of the items that are due but have to wait for another day, in the same order.
+  postponed: List<Text>,
   // When the next learning step comes due, if there's one still to come today.
   next_step: Moment?,
 }
 
-internal fn build(items: Map<Text, Item>, now: Now, settings: Settings) -> Queue {
+internal fn build(items: Map<Text, Item>, log: DayLog, now: Now, settings: Settings) -> Queue {
   claim is_in_order(result.ready, items, now)
+  claim fits_limits(result.ready, items, log, settings)
 
-  Queue { ready: most_urgent_first(items, now), next_step: next_step(items, now, settings) }
+  var allowance = Allowance.after(log, settings), ready = List<Text>(), postponed = List<Text>()
+  waiting = most_urgent_first(items, now)
+  for at, id in waiting {
+    invariant is_in_order(ready, items, now)
+    invariant every earlier in ready {
+      every later in at..waiting.size { may_precede(items[earlier], items[waiting[later]], now) }
+    }
+
+    invariant identical(allowance.log, log) and fits_limits(ready, items, log, settings)
+    invariant allowance.places == settings.daily_limit - log.reviewed.size - first_today(ready, log)
+    invariant allowance.new_places
+      == settings.new_limit - log.new.size - new_today(ready, items, log)
+
+    item = items[id]
+    if allowance.refusal(id, item) is none {
+      allowance.reserve(id, item)
+      ready.push(id)
+    } else if item.stage is not :new {
+      postponed.push(id)
+    }
+  }
+
+  Queue { ready, postponed, next_step: next_step(items, now, settings) }
 }
 
 fn next_step(items: Map<Text, Item>, now: Now, settings: Settings) -> Moment? {
@@ -25,4 +51,21 @@ fn next_step(items: Map<Text, Item>, now: Now, settings: Settings) -> Moment? {
       else => none
     })
     .min()
+}
+
+// Reviewing all of these would add no more items to the day than each limit has room for.
+internal spec fn fits_limits(
+  ids: [Text],
+  items: Map<Text, Item>,
+  log: DayLog,
+  settings: Settings,
+) -> Bool {
+  first_today(ids, log) <= max(settings.daily_limit - log.reviewed.size, 0)
+    and new_today(ids, items, log) <= max(settings.new_limit - log.new.size, 0)
+}
+
+spec fn first_today(ids: [Text], log: DayLog) -> Int { ids.count(id => not log.reviewed.has(id)) }
+
+spec fn new_today(ids: [Text], items: Map<Text, Item>, log: DayLog) -> Int {
+  ids.count(id => items.get(id)?.stage is some(:new) and not log.new.has(id))
 }

@@ -2,10 +2,13 @@
 
 pub module
 
+import time { Date }
+import ./allowance { Allowance }
 import ./config { Now }
 import ./forecast { Forecast }
 import ./item
 import ./queue
+import ./refusal
 import ./schedule { Scheduler }
 
 pub type Settings = config.Settings
@@ -21,25 +24,39 @@ pub type LongTerm = item.LongTerm
 pub type Ease = item.Ease
 pub type Grade = schedule.Grade
 pub type Queue = queue.Queue
-
-// Why a call was refused. A call that's refused changes nothing.
-pub type Refusal = duplicate_id | unknown_id | not_due | time_out_of_range
-
-Refusal is Shown {
-  fn text(self) -> Text {
-    match self {
-      :duplicate_id => "the deck already has an item with that id"
-      :unknown_id => "the deck has no item with that id"
-      :not_due => "that item isn't due yet"
-      :time_out_of_range => "the time has to be in the years 1 to 9899"
-    }
-  }
-}
+pub type DayLog = allowance.DayLog
+pub type Refusal = refusal.Refusal
 
 // One person's items, each under an id that the caller chooses. The content stays with the caller.
-pub type Deck { pub settings: Settings, pub readonly items: Map<Text, Item> }
+pub type Deck {
+  pub readonly settings: Settings,
+  pub readonly items: Map<Text, Item>,
+  // Every day has its own log, so that the limits hold even if the clock or the time zone goes
+  // back.
+  history: Map<Date, DayLog>,
+}
+  // Nothing takes a day past either limit.
+  claim every pub method {
+    every date, log in @history {
+      log.reviewed.size
+          <= max(@settings.daily_limit, (old @history).get(date)?.reviewed.size else 0)
+        and log.new.size <= max(@settings.new_limit, (old @history).get(date)?.new.size else 0)
+    }
+  }
+  // Only a review changes a due date, so an item that's postponed keeps its own.
+  claim every pub method except [review] {
+    every id, found in @items {
+      if (old @items).get(id) is some(was) { found.stage == was.stage }
+    }
+  }
 
-pub fn Deck.new(take settings: Settings = Settings {}) -> Deck { Deck { settings, items: Map() } }
+pub fn Deck.new(take settings: Settings = Settings {}) -> Deck {
+  Deck { settings, items: Map(), history: Map() }
+}
+
+// New limits count what has already been reviewed today. The rest applies from each item's next
+// review, except that the time zone and the start of the day move every day at once.
+pub fn Deck.set_settings(edit self, take settings: Settings) { @settings = settings }
 
 // Adds a new item. It's a sibling of any others in its group.
 pub fn Deck.add(edit self, id: Str, take group: Text? = none) fails Refusal {
@@ -76,7 +93,8 @@ pub fn Deck.due(self, id: Str) -> Moment? fails Refusal {
 
 // Returns what's left to review today. Ask again after each review, since learning steps come back.
 pub fn Deck.queue(self, moment: Moment) -> Queue fails Refusal {
-  queue.build(@items, @now_at(moment), @settings)
+  now = @now_at(moment)
+  queue.build(@items, @log(now.date()), now, @settings)
 }
 
 // Returns when the item would next be due if it were given this grade now, as for a button's label.
@@ -93,13 +111,25 @@ pub fn Deck.review(edit self, id: Str, grade: Grade, moment: Moment) -> Moment f
 
   claim every other: Text { other == id or @items.get(other) == (old @items).get(other) }
 
-  @items[id] = @item_after(id, grade, @now_at(moment))
+  now = @now_at(moment)
+  after = @item_after(id, grade, now)
+  @history.get_or_insert(now.date(), DayLog {}).record(id, @items[id])
+  @items[id] = after
   @due(id) else panic("a graded item isn't new")
 }
+
+// Returns the ids of the items that were reviewed on one of the user's days.
+pub fn Deck.log(self, date: Date) -> DayLog { @history.get(date) else DayLog {} }
+
+// Frees the logs of earlier days. Only the current day's log affects its queue.
+pub fn Deck.forget_logs_before(edit self, date: Date) { @history.retain((day, _) => day >= date) }
 
 fn Deck.item_after(self, id: Str, grade: Grade, now: Now) -> Item fails Refusal {
   found = @items.get(id) else fail :unknown_id
   if not found.is_ready(now) { fail :not_due }
+  log = @log(now.date())
+  if Allowance.after(log, @settings).refusal(id, found) is some(reason) { fail reason }
+
   forecast = Forecast.of(@items, found.group, now.day)
   Scheduler { now, settings: @settings, forecast }.after_review(found, grade)
 }

@@ -1,4 +1,4 @@
-import ./helpers { at, due_on }
+import ./helpers { at, date, due_on, on_step }
 
 test "an id can only be added once" {
   var deck = Deck.new()
@@ -58,7 +58,8 @@ test "items that are reviewed together are spread over the nearby days" {
 }
 
 test "an empty deck has an empty queue" {
-  expect Deck.new().queue(at("2027-03-01 09:00")) == Queue { ready: [], next_step: none }
+  expect Deck.new().queue(at("2027-03-01 09:00"))
+    == Queue { ready: [], postponed: [], next_step: none }
 }
 
 test "the queue says when to come back for a learning step, if that's today" {
@@ -74,4 +75,69 @@ test "the queue says when to come back for a learning step, if that's today" {
   _ = deck.review("cat", :hard, at("2027-03-01 23:55"))
   expect deck.queue(at("2027-03-01 23:55")).next_step is none
   expect deck.queue(at("2027-03-02 00:00")).ready == ["dog", "cat"]
+}
+
+test "after a long absence, each day has the limit, and the rest keep their due dates" {
+  var deck = Deck.new(Settings { daily_limit: 2 })
+  deck.add("new")
+  for interval in reverse 1..=5 { deck.items["{interval}"] = due_on("2020-01-01", interval) }
+
+  today = deck.queue(at("2027-03-01 09:00"))
+  expect today.ready == ["1", "2"] and today.postponed == ["3", "4", "5"]
+  for id in today.ready { _ = deck.review(id, :easy, at("2027-03-01 09:00")) }
+  expect deck.queue(at("2027-03-01 23:59")).ready.is_empty()
+  expect deck.review("3", :easy, at("2027-03-01 23:59")) fails :daily_limit
+  expect deck.due("3") == at("2020-01-01 00:00")
+
+  // New items wait until the backlog leaves room for them.
+  expect deck.queue(at("2027-03-02 00:00")).ready == ["3", "4"]
+  for id in ["3", "4"] { _ = deck.review(id, :easy, at("2027-03-02 00:00")) }
+  expect deck.queue(at("2027-03-03 09:00")).ready == ["5", "new"]
+}
+
+test "learning steps that were left unfinished count toward a later day's limit" {
+  var deck = Deck.new(Settings { daily_limit: 2 })
+  for id in ["a", "b", "c"] { deck.items[id] = on_step(0, "2027-01-01 09:00") }
+  today = deck.queue(at("2027-03-01 09:00"))
+  expect today.ready == ["a", "b"] and today.postponed == ["c"]
+}
+
+test "an item can finish its steps when the day is full, even if the limit is lowered" {
+  var deck = Deck.new(Settings { daily_limit: 1 })
+  for id in ["cat", "dog"] { deck.add(id) }
+  _ = deck.review("cat", :failed, at("2027-03-01 09:00"))
+  deck.set_settings(Settings { daily_limit: each(0, 1) })
+  expect deck.queue(at("2027-03-01 09:01")).ready == ["cat"]
+  expect deck.review("cat", :easy, at("2027-03-01 09:01")) succeeds
+}
+
+test "new items have their own limit, which removing them doesn't reset" {
+  var deck = Deck.new(Settings { new_limit: 2 })
+  for id in ["a", "b", "c"] { deck.add(id) }
+  expect deck.queue(at("2027-03-01 09:00"))
+    == Queue { ready: ["a", "b"], postponed: [], next_step: none }
+
+  for id in ["a", "b"] { _ = deck.review(id, :easy, at("2027-03-01 09:00")) }
+  deck.remove(["a", "b"])
+  expect deck.review("c", :easy, at("2027-03-01 09:00")) fails :new_limit
+  expect deck.queue(at("2027-03-02 09:00")).ready == ["c"]
+}
+
+test "a clock that jumps far ahead and back neither resets the limit nor blocks the deck" {
+  var deck = Deck.new(Settings { daily_limit: 1 })
+  for id in ["a", "b", "c"] { deck.add(id) }
+  _ = deck.review("a", :easy, at("2027-03-01 09:00"))
+  _ = deck.review("b", :easy, at("2099-01-01 09:00"))
+  expect deck.review("c", :easy, at("2027-03-01 09:05")) fails :daily_limit
+  expect deck.review("c", :easy, at("2027-03-02 09:00")) succeeds
+}
+
+test "old logs can be forgotten" {
+  var deck = Deck.new()
+  deck.add("cat")
+  for day in ["2027-03-01", "2027-03-02"] { _ = deck.review("cat", :hard, at("{day} 09:00")) }
+  expect deck.log(date("2027-03-01")).new == Set.of(["cat"])
+  deck.forget_logs_before(date("2027-03-02"))
+  expect deck.log(date("2027-03-01")) == DayLog {}
+  expect deck.log(date("2027-03-02")) == DayLog { reviewed: Set.of(["cat"]) }
 }
