@@ -4,28 +4,45 @@ import ./config { Settings }
 import ./item { Item }
 import ./refusal { Refusal }
 
-// The ids of the items that were reviewed on one day, and of those that were new.
-pub data DayLog { reviewed: Set<Text> = Set(), new: Set<Text> = Set() }
+// What was reviewed on one day.
+pub data DayLog {
+  // The ids of all the items, of those that were new, and of those that were in long-term review.
+  reviewed: Set<Text> = Set(),
+  new: Set<Text> = Set(),
+  long_term: Set<Text> = Set(),
+  // The groups that those in long-term review were in at the time.
+  groups: Set<Text> = Set(),
+}
 
 // Notes a review of an item, given as it was before that review.
 internal fn DayLog.record(edit self, id: Str, item: Item) {
   @reviewed.add(id)
   if item.stage is :new { @new.add(id) }
+  if item.stage is :long_term(..) { @long_term.add(id) }
+  if item.exclusive_group() is some(group) { @groups.add(group) }
 }
 
 // What's left of a day. The places are negative if the user has lowered a limit since using it up.
-internal data Allowance { log: read DayLog, places: Int, new_places: Int }
+internal data Allowance { log: read DayLog, places: Int, new_places: Int, used_groups: Set<Text> }
 
-internal fn Allowance.after(log: DayLog, settings: Settings) -> Allowance {
+internal fn Allowance.after(log: DayLog, items: Map<Text, Item>, settings: Settings) -> Allowance {
+  // An item may have been moved since its review, and then it has used up both groups' turns.
+  var used_groups = copy log.groups
+  for id in log.long_term {
+    if items.get(id)?.group is some(group) { used_groups.add(group) }
+  }
+
   Allowance {
     log,
     places: settings.daily_limit - log.reviewed.size,
     new_places: settings.new_limit - log.new.size,
+    used_groups,
   }
 }
 
 // Returns why the item has to wait for another day, if it does.
 internal fn Allowance.refusal(self, id: Str, item: Item) -> Refusal? {
+  if item.exclusive_group() is some(group) and @used_groups.has(group) { return :sibling_reviewed }
   if @needs_place(id) and @places <= 0 { return :daily_limit }
   if @needs_new_place(id, item) and @new_places <= 0 { return :new_limit }
   none
@@ -35,6 +52,7 @@ internal fn Allowance.refusal(self, id: Str, item: Item) -> Refusal? {
 internal fn Allowance.reserve(edit self, id: Str, item: Item) {
   if @needs_place(id) { @places -= 1 }
   if @needs_new_place(id, item) { @new_places -= 1 }
+  if item.exclusive_group() is some(group) { @used_groups.add(group) }
 }
 
 // An item keeps its place all day, so that it can finish its learning steps.

@@ -38,3 +38,8 @@ internal fn Item.is_ready(self, now: Now) -> Bool {
     :long_term(long_term) => long_term.due.day_number() <= now.day
   }
 }
+
+// Returns the group that the item may not share a day with. Only long-term reviews are kept apart.
+internal fn Item.exclusive_group(self) -> Str? {
+  if @stage is :long_term(..) { @group } else { none }
+}

@@ -17,13 +17,26 @@ pub data Queue {
 internal fn build(items: Map<Text, Item>, log: DayLog, now: Now, settings: Settings) -> Queue {
   claim is_in_order(result.ready, items, now)
   claim fits_limits(result.ready, items, log, settings)
+  claim keeps_siblings_apart(result.ready, items, log)
 
-  var allowance = Allowance.after(log, settings), ready = List<Text>(), postponed = List<Text>()
+  var allowance = Allowance.after(log, items, settings)
+  var ready = List<Text>()
+  var postponed = List<Text>()
   waiting = most_urgent_first(items, now)
   for at, id in waiting {
     invariant is_in_order(ready, items, now)
     invariant every earlier in ready {
       every later in at..waiting.size { may_precede(items[earlier], items[waiting[later]], now) }
+    }
+
+    invariant keeps_siblings_apart(ready, items, log)
+    invariant allowance.used_groups.has_all(log.groups)
+    invariant every done in log.long_term {
+      if items.get(done)?.group is some(group) { allowance.used_groups.has(group) }
+    }
+
+    invariant every earlier in ready {
+      if items[earlier].exclusive_group() is some(group) { allowance.used_groups.has(group) }
     }
 
     invariant identical(allowance.log, log) and fits_limits(ready, items, log, settings)
@@ -68,4 +81,20 @@ spec fn first_today(ids: [Text], log: DayLog) -> Int { ids.count(id => not log.r
 
 spec fn new_today(ids: [Text], items: Map<Text, Item>, log: DayLog) -> Int {
   ids.count(id => items.get(id)?.stage is some(:new) and not log.new.has(id))
+}
+
+// None of these that's in long-term review has a sibling that is too, either among them or among
+// the long-term reviews that the day has already had.
+internal spec fn keeps_siblings_apart(ids: [Text], items: Map<Text, Item>, log: DayLog) -> Bool {
+  every at, id in ids {
+    if items.get(id) is some(item) and item.stage is :long_term(..) and item.group is some(group) {
+      not log.groups.has(group)
+        and (every done in log.long_term { items.get(done)?.group != group })
+        and every earlier in 0..at {
+          if items.get(ids[earlier]) is some(other) and other.stage is :long_term(..) {
+            other.group != group
+          }
+        }
+    }
+  }
 }

@@ -1,5 +1,12 @@
 // Why a call was refused. A call that's refused changes nothing.
-pub type Refusal = duplicate_id | unknown_id | not_due | daily_limit | new_limit | time_out_of_range
+pub type Refusal =
+  | duplicate_id
+  | unknown_id
+  | not_due
+  | daily_limit
+  | new_limit
+  | sibling_reviewed
+  | time_out_of_range
 
 Refusal is Shown {
   fn text(self) -> Text {
@@ -9,6 +16,7 @@ Refusal is Shown {
       :not_due => "that item isn't due yet"
       :daily_limit => "today's daily_limit has been reached"
       :new_limit => "today's new_limit has been reached"
+      :sibling_reviewed => "a sibling of that item has had its review today"
       :time_out_of_range => "the time has to be in the years 1 to 9899"
     }
   }

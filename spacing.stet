@@ -128,7 +128,7 @@ fn Deck.item_after(self, id: Str, grade: Grade, now: Now) -> Item fails Refusal 
   found = @items.get(id) else fail :unknown_id
   if not found.is_ready(now) { fail :not_due }
   log = @log(now.date())
-  if Allowance.after(log, @settings).refusal(id, found) is some(reason) { fail reason }
+  if Allowance.after(log, @items, @settings).refusal(id, found) is some(reason) { fail reason }
 
   forecast = Forecast.of(@items, found.group, now.day)
   Scheduler { now, settings: @settings, forecast }.after_review(found, grade)

@@ -141,3 +141,49 @@ test "old logs can be forgotten" {
   expect deck.log(date("2027-03-01")) == DayLog {}
   expect deck.log(date("2027-03-02")) == DayLog { reviewed: Set.of(["cat"]) }
 }
+
+// On 2027-03-01, "back" is the most overdue, and is a sibling of "front".
+fn deck_with_siblings(take settings: Settings = Settings {}) -> Deck {
+  var deck = Deck.new(settings)
+  deck.items["front"] = due_on("2027-02-27", 10, "cat")
+  deck.items["back"] = due_on("2027-02-25", 10, "cat")
+  deck.items["other"] = due_on("2027-03-01", 10)
+  deck
+}
+
+test "the more overdue sibling goes first, and the other waits without using a place" {
+  today = deck_with_siblings(Settings { daily_limit: 2 }).queue(at("2027-03-01 09:00"))
+  expect today.ready == ["back", "other"] and today.postponed == ["front"]
+}
+
+test "a sibling waits all day, whatever grade the other got, and keeps its due date" {
+  var deck = deck_with_siblings()
+  _ = deck.review("back", each(Grade.all), at("2027-03-01 09:00"))
+  expect deck.queue(at("2027-03-01 23:59")).postponed == ["front"]
+  expect deck.review("front", :easy, at("2027-03-01 23:59")) fails :sibling_reviewed
+  expect deck.due("front") == at("2027-02-27 00:00")
+  expect deck.queue(at("2027-03-02 00:00")).ready.has("front")
+}
+
+test "a sibling still waits if the one that was reviewed is removed" {
+  var deck = deck_with_siblings()
+  _ = deck.review("back", :easy, at("2027-03-01 09:00"))
+  deck.remove(["back"])
+  expect deck.queue(at("2027-03-01 09:01")).postponed == ["front"]
+}
+
+test "an item that becomes a sibling partway through the day waits too" {
+  var deck = deck_with_siblings()
+  _ = deck.review("other", :easy, at("2027-03-01 09:00"))
+  deck.set_group("other", "cat")
+  expect deck.queue(at("2027-03-01 09:01")).postponed == ["back", "front"]
+}
+
+test "new and learning siblings can share a day with any other" {
+  var deck = deck_with_siblings()
+  deck.add("sound", "cat")
+  deck.items["picture"] = Item { ..on_step(0, "2027-03-01 08:00"), group: "cat" }
+  ready = deck.queue(at("2027-03-01 09:00")).ready
+  expect ready == ["picture", "back", "other", "sound"]
+  for id in ready { _ = deck.review(id, :hard, at("2027-03-01 09:00")) }
+}
