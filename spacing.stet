@@ -2,6 +2,7 @@
 
 pub module
 
+import json { Json }
 import time { Date }
 import ./allowance { Allowance }
 import ./config { Now }
@@ -49,6 +50,9 @@ pub type Deck {
       if (old @items).get(id) is some(was) { found.stage == was.stage }
     }
   }
+
+// A deck is saved with `json.encode`, and read with `json.decode<Deck>`, which checks every range.
+pub Deck is Json { is_saved = true }
 
 pub fn Deck.new(take settings: Settings = Settings {}) -> Deck {
   Deck { settings, items: Map(), history: Map() }

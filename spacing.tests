@@ -1,3 +1,4 @@
+import json
 import ./helpers { at, date, due_on, on_step }
 
 test "an id can only be added once" {
@@ -186,4 +187,31 @@ test "new and learning siblings can share a day with any other" {
   ready = deck.queue(at("2027-03-01 09:00")).ready
   expect ready == ["picture", "back", "other", "sound"]
   for id in ready { _ = deck.review(id, :hard, at("2027-03-01 09:00")) }
+}
+
+test "a saved deck remembers the day's reviews" {
+  var deck = deck_with_siblings(Settings { daily_limit: 2 })
+  deck.add("new")
+  _ = deck.review("back", :easy, at("2027-03-01 09:00"))
+  _ = deck.review("new", :easy, at("2027-03-01 09:00"))
+
+  var loaded = json.decode<Deck>(json.encode(deck))
+  expect json.encode(loaded) == json.encode(deck)
+  expect loaded.review("front", :easy, at("2027-03-01 09:10")) fails :sibling_reviewed
+  expect loaded.review("other", :easy, at("2027-03-01 09:10")) fails :daily_limit
+  expect loaded.review("new", :easy, at("2027-03-01 09:10")) == at("2027-03-02 00:00")
+}
+
+test "a saved deck with a value out of range is refused" {
+  saved = json.encode(deck_with_siblings())
+  (good, bad) = each(
+    (`"interval":10`, `"interval":0`),
+    (`"ease":250`, `"ease":99`),
+    (`[1,10]`, `[10,1]`),
+    (`[1,10]`, `[]`),
+    (`"daily_limit":200`, `"daily_limit":-1`),
+    ("2027-02-27", "2027-02-30"),
+  )
+
+  expect json.decode<Deck>(saved.replace(good, bad)) fails json.Error { .. }
 }
