@@ -215,3 +215,8 @@ test "a saved deck with a value out of range is refused" {
 
   expect json.decode<Deck>(saved.replace(good, bad)) fails json.Error { .. }
 }
+
+test "a refusal for a limit names its setting" {
+  expect "{Refusal.daily_limit}" == "today's daily_limit has been reached"
+  expect "{Refusal.new_limit}" == "today's new_limit has been reached"
+}
