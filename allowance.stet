@@ -22,6 +22,22 @@ internal fn DayLog.record(edit self, id: Str, item: Item) {
   if item.exclusive_group() is some(group) { @groups.add(group) }
 }
 
+// Whether the log has a review of an item that was in this state.
+internal spec fn DayLog.holds(self, id: Str, item: Item) -> Bool {
+  @reviewed.has(id)
+    and (item.stage is not :new or @new.has(id))
+    and if item.stage is :long_term(..) {
+      @long_term.has(id) and if item.group is some(group) { @groups.has(group) }
+    }
+}
+
+internal spec fn DayLog.extends(self, earlier: DayLog) -> Bool {
+  (every id in earlier.reviewed { @reviewed.has(id) })
+    and (every id in earlier.new { @new.has(id) })
+    and (every id in earlier.long_term { @long_term.has(id) })
+    and every group in earlier.groups { @groups.has(group) }
+}
+
 // What's left of a day. The places are negative if the user has lowered a limit since using it up.
 internal data Allowance { log: read DayLog, places: Int, new_places: Int, used_groups: Set<Text> }
 

@@ -15,9 +15,7 @@ pub data Queue {
 }
 
 internal fn build(items: Map<Text, Item>, log: DayLog, now: Now, settings: Settings) -> Queue {
-  claim is_in_order(result.ready, items, now)
-  claim fits_limits(result.ready, items, log, settings)
-  claim keeps_siblings_apart(result.ready, items, log)
+  claim is_right(result, items, log, now, settings)
 
   var allowance = Allowance.after(log, items, settings)
   var ready = List<Text>()
@@ -44,6 +42,14 @@ internal fn build(items: Map<Text, Item>, log: DayLog, now: Now, settings: Setti
     invariant allowance.new_places
       == settings.new_limit - log.new.size - new_today(ready, items, log)
 
+    invariant every earlier in ready { items[earlier].is_ready(now) }
+    invariant every done in 0..at {
+      items[waiting[done]].stage is :new or ready.has(waiting[done]) or postponed.has(waiting[done])
+    }
+
+    invariant every group in allowance.used_groups { is_used(group, ready, items, log) }
+    invariant every held in postponed { has_to_wait(held, ready, items, log, settings) }
+
     item = items[id]
     if allowance.refusal(id, item) is none {
       allowance.reserve(id, item)
@@ -64,6 +70,49 @@ fn next_step(items: Map<Text, Item>, now: Now, settings: Settings) -> Moment? {
       else => none
     })
     .min()
+}
+
+// All that's claimed of a queue.
+internal spec fn is_right(
+  queue: Queue,
+  items: Map<Text, Item>,
+  log: DayLog,
+  now: Now,
+  settings: Settings,
+) -> Bool {
+  is_in_order(queue.ready, items, now)
+    and (every id in queue.ready { items[id].is_ready(now) })
+    and fits_limits(queue.ready, items, log, settings)
+    and keeps_siblings_apart(queue.ready, items, log)
+    and (every id, item in items {
+      if item.is_ready(now) and item.stage is not :new {
+        queue.ready.has(id) or queue.postponed.has(id)
+      }
+    })
+    and every id in queue.postponed { has_to_wait(id, queue.ready, items, log, settings) }
+}
+
+// Either the day is full, or the item is in long-term review and its group has had its turn.
+spec fn has_to_wait(
+  id: Text,
+  ready: [Text],
+  items: Map<Text, Item>,
+  log: DayLog,
+  settings: Settings,
+) -> Bool {
+  log.reviewed.size + first_today(ready, log) >= settings.daily_limit
+    or (items.get(id) is some(item)
+      and item.stage is :long_term(..)
+      and item.group is some(group)
+      and is_used(group, ready, items, log))
+}
+
+spec fn is_used(group: Text, ready: [Text], items: Map<Text, Item>, log: DayLog) -> Bool {
+  log.groups.has(group)
+    or (any id in log.long_term { items.get(id)?.group == group })
+    or any id in ready {
+      items.get(id) is some(item) and item.stage is :long_term(..) and item.group == group
+    }
 }
 
 // Reviewing all of these would add no more items to the day than each limit has room for.

@@ -44,6 +44,10 @@ pub type Deck {
         and log.new.size <= max(@settings.new_limit, (old @history).get(date)?.new.size else 0)
     }
   }
+  // A day's reviews are remembered until the user asks to forget them.
+  claim every pub method except [forget_logs_before] {
+    every date, was in old @history { @history.get(date) is some(log) and log.extends(was) }
+  }
   // Only a review changes a due date, so an item that's postponed keeps its own.
   claim every pub method except [review] {
     every id, found in @items {
@@ -74,8 +78,6 @@ pub fn Deck.add(edit self, id: Str, take group: Text? = none) fails Refusal {
 
 // Moves an item to a group, or out of its group if that's none. Its schedule stays as it is.
 pub fn Deck.set_group(edit self, id: Str, take group: Text?) fails Refusal {
-  claim every each: Text { @items.get(each)?.stage == (old @items).get(each)?.stage }
-
   edit found = @items.get(id) else fail :unknown_id
   found.group = group
 }
@@ -97,6 +99,11 @@ pub fn Deck.due(self, id: Str) -> Moment? fails Refusal {
 
 // Returns what's left to review today. Ask again after each review, since learning steps come back.
 pub fn Deck.queue(self, moment: Moment) -> Queue fails Refusal {
+  claim succeeds == (@settings.day_of(moment) is not none)
+  claim if succeeds {
+    queue.is_right(result, @items, @log(@now_at(moment).date()), @now_at(moment), @settings)
+  }
+
   now = @now_at(moment)
   queue.build(@items, @log(now.date()), now, @settings)
 }
@@ -114,15 +121,16 @@ pub fn Deck.review(edit self, id: Str, grade: Grade, moment: Moment) -> Moment f
   }
 
   claim every other: Text { other == id or @items.get(other) == (old @items).get(other) }
+  claim if succeeds { @log(@now_at(moment).date()).holds(id, (old @items)[id]) }
 
   now = @now_at(moment)
   after = @item_after(id, grade, now)
   @history.get_or_insert(now.date(), DayLog {}).record(id, @items[id])
   @items[id] = after
-  @due(id) else panic("a graded item isn't new")
+  after.due(@settings) else panic("a graded item isn't new")
 }
 
-// Returns the ids of the items that were reviewed on one of the user's days.
+// Returns what was reviewed on one of the user's days.
 pub fn Deck.log(self, date: Date) -> DayLog { @history.get(date) else DayLog {} }
 
 // Frees the logs of earlier days. Only the current day's log affects its queue.
