@@ -31,6 +31,26 @@ internal spec fn DayLog.holds(self, id: Str, item: Item) -> Bool {
     }
 }
 
+// Whether a day that has had these reviews has room for one of this item.
+internal spec fn DayLog.allows(
+  self,
+  id: Str,
+  item: Item,
+  items: Map<Text, Item>,
+  settings: Settings,
+) -> Bool {
+  (@reviewed.has(id) or @reviewed.size < settings.daily_limit)
+    and (item.stage is not :new or @new.has(id) or @new.size < settings.new_limit)
+    and if item.stage is :long_term(..) and item.group is some(group) {
+      not @has_used(group, items)
+    }
+}
+
+// Whether an item that was in this group, or is in it now, had a long-term review on this day.
+internal spec fn DayLog.has_used(self, group: Text, items: Map<Text, Item>) -> Bool {
+  @groups.has(group) or any id in @long_term { items.get(id)?.group == group }
+}
+
 internal spec fn DayLog.extends(self, earlier: DayLog) -> Bool {
   (every id in earlier.reviewed { @reviewed.has(id) })
     and (every id in earlier.new { @new.has(id) })
@@ -42,6 +62,11 @@ internal spec fn DayLog.extends(self, earlier: DayLog) -> Bool {
 internal data Allowance { log: read DayLog, places: Int, new_places: Int, used_groups: Set<Text> }
 
 internal fn Allowance.after(log: DayLog, items: Map<Text, Item>, settings: Settings) -> Allowance {
+  claim identical(result.log, log)
+  claim result.places == settings.daily_limit - log.reviewed.size
+  claim result.new_places == settings.new_limit - log.new.size
+  claim every group: Text { result.used_groups.has(group) == log.has_used(group, items) }
+
   // An item may have been moved since its review, and then it has used up both groups' turns.
   var used_groups = copy log.groups
   for id in log.long_term {

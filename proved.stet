@@ -1,6 +1,7 @@
 // Rules about several calls. This file is only here for its proofs, and users can't import it.
 
-import ./spacing { Deck }
+import time { Date }
+import ./spacing { Deck, Grade }
 
 // From the same state, a better grade never gives an earlier next review, and none gives one that
 // has already come. `Deck.review` claims to schedule just what `preview` says.
@@ -8,4 +9,56 @@ pub proof fn better_grades_never_come_sooner(deck: Deck, id: Text, now: Moment) 
   claim if deck.preview(id, :failed, now) returns after_failed {
     now < after_failed <= deck.preview(id, :hard, now) <= deck.preview(id, :easy, now)
   }
+}
+
+// An item whose due time has come is in the queue or postponed, and no other is offered unless it's
+// new. This ties the queue's idea of what's due to the time that users are told.
+pub proof fn queue_follows_due_times(deck: Deck, id: Text, now: Moment) {
+  claim if deck.queue(now) returns queue and deck.due(id) returns some(due) {
+    if due <= now {
+      queue.ready.has(id) or queue.postponed.has(id)
+    } else {
+      not queue.ready.has(id)
+    }
+  }
+}
+
+// Whatever the queue offers can be reviewed, with any grade.
+pub fn review_from_queue(edit deck: Deck, position: Size, grade: Grade, now: Moment) -> Bool {
+  claim result
+
+  queue = deck.queue(now) catch _ { return true }
+  id = queue.ready.get(position) else return true
+  _ = deck.review(id, grade, now) catch _ { return false }
+  true
+}
+
+pub data Review { id: Text, grade: Grade, at: Moment }
+
+// Once an item has had a long-term review, no sibling in long-term review is offered or accepted on
+// that day, whatever is reviewed in between, on that day or any other.
+pub fn sibling_is_held(edit deck: Deck, first: Review, between: [Review], last: Review) -> Bool {
+  claim result
+
+  day = deck.settings.day_of(first.at) else return true
+  if deck.settings.day_of(last.at) != day { return true }
+  group = long_term_group(deck, first.id) else return true
+  _ = deck.review(first.id, first.grade, first.at) catch _ { return true }
+  for review in between {
+    invariant deck.settings == old deck.settings
+    invariant deck.log(Date.from_day_number(day)).groups.has(group)
+
+    _ = deck.review(review.id, review.grade, review.at) catch _ { continue }
+  }
+
+  if long_term_group(deck, last.id) != group { return true }
+  queue = deck.queue(last.at) catch _ { return false }
+  if queue.ready.has(last.id) { return false }
+  _ = deck.review(last.id, last.grade, last.at) catch _ { return true }
+  false
+}
+
+fn long_term_group(deck: Deck, id: Str) -> Text? {
+  item = try deck.items.get(id)
+  if item.stage is :long_term(..) { item.group } else { none }
 }

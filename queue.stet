@@ -28,9 +28,8 @@ internal fn build(items: Map<Text, Item>, log: DayLog, now: Now, settings: Setti
     }
 
     invariant keeps_siblings_apart(ready, items, log)
-    invariant allowance.used_groups.has_all(log.groups)
-    invariant every done in log.long_term {
-      if items.get(done)?.group is some(group) { allowance.used_groups.has(group) }
+    invariant every group: Text {
+      if log.has_used(group, items) { allowance.used_groups.has(group) }
     }
 
     invariant every earlier in ready {
@@ -42,7 +41,10 @@ internal fn build(items: Map<Text, Item>, log: DayLog, now: Now, settings: Setti
     invariant allowance.new_places
       == settings.new_limit - log.new.size - new_today(ready, items, log)
 
-    invariant every earlier in ready { items[earlier].is_ready(now) }
+    invariant every earlier in ready {
+      items[earlier].is_ready(now) and log.allows(earlier, items[earlier], items, settings)
+    }
+
     invariant every done in 0..at {
       items[waiting[done]].stage is :new or ready.has(waiting[done]) or postponed.has(waiting[done])
     }
@@ -81,7 +83,9 @@ internal spec fn is_right(
   settings: Settings,
 ) -> Bool {
   is_in_order(queue.ready, items, now)
-    and (every id in queue.ready { items[id].is_ready(now) })
+    and (every id in queue.ready {
+      items[id].is_ready(now) and log.allows(id, items[id], items, settings)
+    })
     and fits_limits(queue.ready, items, log, settings)
     and keeps_siblings_apart(queue.ready, items, log)
     and (every id, item in items {
@@ -108,11 +112,9 @@ spec fn has_to_wait(
 }
 
 spec fn is_used(group: Text, ready: [Text], items: Map<Text, Item>, log: DayLog) -> Bool {
-  log.groups.has(group)
-    or (any id in log.long_term { items.get(id)?.group == group })
-    or any id in ready {
-      items.get(id) is some(item) and item.stage is :long_term(..) and item.group == group
-    }
+  log.has_used(group, items) or any id in ready {
+    items.get(id) is some(item) and item.stage is :long_term(..) and item.group == group
+  }
 }
 
 // Reviewing all of these would add no more items to the day than each limit has room for.
@@ -137,13 +139,11 @@ spec fn new_today(ids: [Text], items: Map<Text, Item>, log: DayLog) -> Int {
 internal spec fn keeps_siblings_apart(ids: [Text], items: Map<Text, Item>, log: DayLog) -> Bool {
   every at, id in ids {
     if items.get(id) is some(item) and item.stage is :long_term(..) and item.group is some(group) {
-      not log.groups.has(group)
-        and (every done in log.long_term { items.get(done)?.group != group })
-        and every earlier in 0..at {
-          if items.get(ids[earlier]) is some(other) and other.stage is :long_term(..) {
-            other.group != group
-          }
+      not log.has_used(group, items) and every earlier in 0..at {
+        if items.get(ids[earlier]) is some(other) and other.stage is :long_term(..) {
+          other.group != group
         }
+      }
     }
   }
 }

@@ -115,7 +115,10 @@ pub fn Deck.preview(self, id: Str, grade: Grade, moment: Moment) -> Moment fails
 
 // Records a review, and returns when the item is next due.
 pub fn Deck.review(edit self, id: Str, grade: Grade, moment: Moment) -> Moment fails Refusal {
+  claim succeeds
+    == (old @settings.day_of(moment) is some(day) and (old self).accepts(id, Now { moment, day }))
   claim if fails { identical(self, old self) }
+  claim @settings == old @settings
   claim if succeeds {
     result == (old self).preview(id, grade, moment) and @due(id) == result
   }
@@ -137,6 +140,8 @@ pub fn Deck.log(self, date: Date) -> DayLog { @history.get(date) else DayLog {} 
 pub fn Deck.forget_logs_before(edit self, date: Date) { @history.retain((day, _) => day >= date) }
 
 fn Deck.item_after(self, id: Str, grade: Grade, now: Now) -> Item fails Refusal {
+  claim succeeds == @accepts(id, now)
+
   found = @items.get(id) else fail :unknown_id
   if not found.is_ready(now) { fail :not_due }
   log = @log(now.date())
@@ -149,4 +154,10 @@ fn Deck.item_after(self, id: Str, grade: Grade, now: Now) -> Item fails Refusal 
 fn Deck.now_at(self, moment: Moment) -> Now fails Refusal {
   day = @settings.day_of(moment) else fail :time_out_of_range
   Now { moment, day }
+}
+
+spec fn Deck.accepts(self, id: Str, now: Now) -> Bool {
+  @items.get(id) is some(found)
+    and found.is_ready(now)
+    and @log(now.date()).allows(id, found, @items, @settings)
 }
