@@ -83,7 +83,7 @@ pub fn Deck.set_group(edit self, id: Str, take group: Text?) fails Refusal {
 }
 
 // Removes the items that have these ids, in one pass over the deck.
-pub fn Deck.remove(edit self, ids: [Str]) fails Refusal {
+pub fn Deck.remove(edit self, ids: [Text]) fails Refusal {
   if not ids.all(id => @items.has(id)) { fail :unknown_id }
 
   // Unlike `swap_remove`, this keeps the order in which new items will be started.

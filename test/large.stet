@@ -34,7 +34,7 @@ fn main() {
   report("save {saved.size.with_commas()} bytes", edit started)
 
   for n in 0..size { deck.add("new {n}") }
-  deck.remove(after.postponed.map(id => id[..]))
+  deck.remove(after.postponed)
   if deck.items.size != size + 200 { panic("wrong size") }
   report("add and remove as many again", edit started)
 }
