@@ -17,3 +17,30 @@
 4. An item that's postponed keeps its true due date.
 5. The items that are most overdue for their interval come first.
 6. Nothing that's due is dropped: it's in the queue, or it's postponed by rule 2 or 3.
+
+## Other rules
+- A learning step ends with the day at the latest, so a 10-minute step at 23:55 is due at midnight.
+- A long-term review is due from the start of its day. Nothing can be reviewed early.
+- Any item that the rules allow can be reviewed, even if the queue gave its place to another.
+- A long-term review changes the item's ease: -0.2 if failed, -0.15 if hard and +0.05 if easy,
+  within 1.3 to 3. Learning steps don't change it, and failing one doesn't cut the interval again.
+- Before an interval is multiplied, it gains a quarter of the days late if hard, or half if easy.
+- A pass makes an interval at least a day longer, until it reaches the maximum. From there it can be
+  nudged a little shorter.
+- Intervals of one or two days aren't nudged, and longer ones can move by at least a day. Of equally
+  light days, the closest wins, and then the earlier. Hard and easy may land on the same day.
+- Learning steps are ordered by due time. Equally overdue reviews go by the shorter interval. Other
+  ties, and new items, go in the order they were added.
+- A new item that doesn't fit in a day isn't listed as postponed, since it has no due date.
+- A long-term review uses up the day for the item's group, even if the item is then removed or
+  moved. If it's moved, it uses up the day for its new group too.
+- A group has one long-term review a day, so a large group with short intervals falls behind.
+- Removing an item doesn't give its place in the day back. An id that's added again is a new item,
+  but counts only once that day.
+- If a limit is lowered below what the day has had, items that have a place can finish their steps.
+- Each date has its own limits, so a clock that goes back finds that day as it left it. An item that
+  was reviewed under a wrong clock keeps the due date that it got, unless it's removed and added.
+- The time zone is a fixed offset, which the caller changes for daylight saving. Lowering the
+  maximum interval doesn't move the due dates that are already set.
+- An item on a step that the settings no longer have is treated as on the last one.
+- Times outside the years 1 to 9899 are refused, so that every due date fits in the calendar.

@@ -1,3 +1,97 @@
 # spacing
 
-A Stet package that schedules items for repeated review at growing intervals. SPEC.md describes it.
+A Stet package that schedules items for repeated review: shaky ones often, and solid ones rarely.
+It suits flash cards, or records that have to be rechecked. You keep the content, and pass in ids,
+grades and the time. The package reads no clock and no files.
+
+Add it to a project with `stet add PATH/TO/THIS/FOLDER local/spacing`.
+
+```stet
+import json
+import local/spacing { Deck, Settings }
+
+fn main() {
+  var deck = Deck.new(Settings { daily_limit: 50, utc_offset_minutes: 60, day_start_hour: 4 })
+  deck.add("cat to gato", group: "cat")  // Items in one group are siblings.
+  deck.add("gato to cat", group: "cat")
+
+  // Ask for the queue again after each review, since learning steps come back within minutes.
+  while deck.queue(Clock.now()).ready.first() is some(id) {
+    due = deck.review(id, :easy, Clock.now())  // Or :hard, or :failed.
+    Console.print("{id} is next due at {due}")
+  }
+
+  if deck.queue(Clock.now()).next_step is some(time) { Console.print("Come back at {time}") }
+
+  saved = json.encode(deck)  // Store this wherever you like.
+  Console.print("{json.decode<Deck>(saved).items.size} items saved")
+}
+```
+
+demo/main.stet follows a learner through a two-month absence. Build it with
+`stet build demo/main.stet -o tmp/demo`, and run `tmp/demo`.
+
+## Calls
+
+| On a `Deck` | What it does |
+|-|-|
+| `add(id, group)` | Adds a new item. The group is optional. |
+| `set_group(id, group)`, `remove(ids)` | Regroups an item, or removes some. |
+| `queue(now)` | Returns the ids that are `ready`, those that are due but `postponed`, and the time of today's `next_step`. |
+| `review(id, grade, now)` | Records a review, and returns when the item is next due. |
+| `preview(id, grade, now)` | Returns what `review` would, and changes nothing. |
+| `due(id)`, `items` | An item's true due time, and each item's group, stage and ease. |
+| `settings`, `set_settings(settings)` | Reads or changes the settings. |
+| `log(date)`, `forget_logs_before(date)` | What was reviewed on a day. Logs are kept until you forget them. |
+
+A call that's refused fails with a `Refusal`, and changes nothing. A review is refused if the item
+isn't due, or if it would break a limit or the rule for siblings.
+
+| Setting | Default | Meaning |
+|-|-|-|
+| `daily_limit` | 200 | Different items in a day. Repeating an item's learning steps is free. |
+| `new_limit` | 20 | How many of those may be new. |
+| `step_minutes` | `[1, 10]` | The learning steps: at least one, up to 1440 each, none shorter than the one before. |
+| `max_interval_days` | 36,500 | The longest interval, from 1 to 36,500. |
+| `utc_offset_minutes`, `day_start_hour` | 0, 0 | When the user's day begins. |
+
+A setting that's out of range is a panic, so check what people type with `Minutes.of`, `Steps.of`,
+`Days.of`, `UtcOffset.of`, `Hour.of` or `Size.of`, which return none for a bad value.
+
+## How it schedules
+
+| Grade | New or learning | In long-term review |
+|-|-|-|
+| failed | Back to the first step | Back to the first step, and then a quarter of its interval |
+| hard | The same step again | The interval × 1.2 |
+| easy | The next step, or after the last, long-term review, which starts at one day | The interval × the item's ease, which starts at 2.5 |
+
+A due date may be nudged by about a tenth of its interval, and at most a week. It goes to the day
+with the fewest of the item's siblings, and then with the fewest reviews.
+
+The queue has learning steps first, then long-term reviews by days late ÷ interval, and then new
+items. So after an absence, the items most at risk come first, the rest wait with their true due
+dates, and new items only get the places that are left. An item that's recalled late gets a longer
+interval for it, which keeps the backlog from coming straight back.
+
+`queue` and `review` each look at the whole deck. With 100,000 items, all overdue, a queue took
+about 50 ms and a review about 1.5 ms.
+
+## What's proved
+
+- From the same state, a better grade never gives an earlier next review, and `review` schedules
+  what `preview` said.
+- A queue never has two siblings in long-term review. Once one has been reviewed, no other is offered
+  or accepted that day, whatever is reviewed in between.
+- No review takes a day past either limit, and a queue offers no more than the day has room for.
+  Every review is logged, and stays logged until you call `forget_logs_before`.
+- Only an item's own review changes its due date.
+- The `ready` list is in the order given above.
+- An item that's due is ready or postponed. It's postponed only if the day is full or its group has
+  had its turn. Whatever is ready can be reviewed.
+
+These are only tested: the lengths of steps and intervals, that nudges spread the load, which items
+get the places when there are too few, that new items are offered, ties in the order, `next_step`,
+where a day begins in a time zone, and saving and loading. The tests include a comparison with a
+plain model, under random edits and clock changes. Ranges are checked at run time, when settings
+are made and when a deck is loaded.
