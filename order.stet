@@ -33,14 +33,10 @@ fn rank(item: Item, now: Now) -> (Int, Int, Int) {
     :learning(learning) => (0, learning.due.micros(), 0)
     :long_term(long_term) => {
       days_late = now.day - long_term.due.day_number()
-      (1, -overdue_parts(days_late, long_term.interval), long_term.interval)
+      (1, -(days_late * parts_per_interval / long_term.interval), long_term.interval)
     }
     :new => (2, 0, 0)
   }
-}
-
-fn overdue_parts(days_late: Int, interval: Days) -> Int {
-  days_late * parts_per_interval / interval
 }
 
 internal spec fn is_in_order(ids: [Text], items: Map<Text, Item>, now: Now) -> Bool {

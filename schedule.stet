@@ -2,7 +2,7 @@
 
 import time { Date }
 import ./config { Days, Now, Settings }
-import ./forecast { Forecast }
+import ./forecast { Forecast, slack }
 import ./item { Ease, Item, Learning, LongTerm, Stage, max_ease, min_ease }
 
 // The grades are listed from worst to best.
@@ -51,6 +51,8 @@ fn Scheduler.after_step(self, step: Size, interval: Days, grade: Grade) -> Stage
 }
 
 fn Scheduler.after_interval(self, was: LongTerm, ease: Ease, grade: Grade) -> Stage {
+  require was.due.day_number() <= @now.day
+
   // An item that's recalled late has lasted longer than its interval, and gets credit for part of
   // the delay. That's what keeps a cleared backlog from coming straight back.
   days_late = @now.day - was.due.day_number()
@@ -73,6 +75,8 @@ fn Scheduler.after_interval(self, was: LongTerm, ease: Ease, grade: Grade) -> St
 // A step ends with the day at the latest. Otherwise a step taken at 23:55 could end after the
 // one-day interval of a better grade, which ends at midnight.
 fn Scheduler.at_step(self, step: Size, interval: Days) -> Stage {
+  require step < @settings.step_minutes.size
+
   due = min(@now.moment + 1m * @settings.step_minutes[step], @settings.start_of(@now.day + 1))
   :learning(Learning { step, due, interval })
 }
@@ -82,6 +86,9 @@ fn Scheduler.in_days(self, interval: Days) -> Stage {
 }
 
 fn Scheduler.nudged(self, target: Int, shortest: Days) -> Days {
+  require target > 0 and shortest <= @settings.max_interval_days
+  proved require shortest <= target + slack(min(target, @settings.max_interval_days))
+
   longest = @settings.max_interval_days
   @forecast.nudge(@now.day, min(target, longest), shortest, longest)
 }

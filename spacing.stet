@@ -2,6 +2,9 @@
 
 pub module
 
+// A panic could cost a user their session, so every index and sum has to be proved safe.
+must only panic explicitly
+
 import json { Json }
 import time { Date }
 import ./allowance { Allowance }
