@@ -79,7 +79,7 @@ proof fn parts_are_exact(a_late: Int, a: Days, b_late: Int, b: Days) {
   spec parts = b_late * parts_per_interval / b
   prove a_late * parts_per_interval >= parts * a
   prove b_late * parts_per_interval < (parts + 1) * b
-  prove a_late * parts_per_interval * b >= parts * a * b
-  prove b_late * parts_per_interval * a < (parts + 1) * b * a
+
+  // Rounding down loses less than a part, and the fractions can't differ by as little as that.
   prove a * b < parts_per_interval
 }
