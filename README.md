@@ -89,9 +89,10 @@ about 50 ms and a review about 1.5 ms.
 - The `ready` list is in the order given above.
 - An item that's due is ready or postponed. It's postponed only if the day is full or its group has
   had its turn. Whatever is ready can be reviewed.
+- No index is out of range, and no sum overflows.
 
 These are only tested: the lengths of steps and intervals, that nudges spread the load, which items
 get the places when there are too few, that new items are offered, ties in the order, `next_step`,
-where a day begins in a time zone, and saving and loading. The tests include a comparison with a
-plain model, under random edits and clock changes. Ranges are checked at run time, when settings
-are made and when a deck is loaded.
+regrouping or removing a sibling partway through a day, where a day begins in a time zone, and
+saving and loading. The tests include a comparison with a plain model, under random edits and clock
+changes. Ranges are checked at run time, when settings are made and when a deck is loaded.
