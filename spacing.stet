@@ -54,26 +54,37 @@ pub type Deck {
   // Only a review changes a due date, so an item that's postponed keeps its own.
   claim every pub method except [review] {
     every id, found in @items {
-      if (old @items).get(id) is some(was) { found.stage == was.stage }
+      if (old @items).get(id) is some(was) { found.stage == was.stage and found.ease == was.ease }
     }
   }
+  // Items stay in the deck, in the order in which they were added, until the user removes them.
+  claim every pub method except [add, remove] { @items.keys() == (old @items).keys() }
+  claim every pub method except [set_settings] { @settings == old @settings }
+  claim every pub method except [review, forget_logs_before] { identical(@history, old @history) }
 
 // A deck is saved with `json.encode`, and read with `json.decode<Deck>`, which checks every range.
 pub Deck is Json { is_saved = true }
 
 pub fn Deck.new(take settings: Settings = Settings {}) -> Deck {
+  claim result.settings == old settings and result.items.is_empty() and result.history.is_empty()
+
   Deck { settings, items: Map(), history: Map() }
 }
 
 // New limits count what has already been reviewed today. The rest applies from each item's next
 // review, except that the time zone and the start of the day move every day at once.
-pub fn Deck.set_settings(edit self, take settings: Settings) { @settings = settings }
+pub fn Deck.set_settings(edit self, take settings: Settings) {
+  claim @settings == old settings and identical(@items, old @items)
+
+  @settings = settings
+}
 
 // Adds a new item. It's a sibling of any others in its group.
 pub fn Deck.add(edit self, id: Str, take group: Text? = none) fails Refusal {
   claim fails == (old @items).has(id)
   claim if fails { identical(self, old self) } else { @items.get(id) == Item { group: old group } }
   claim every other: Text { other == id or @items.get(other) == (old @items).get(other) }
+  claim if succeeds { @items.keys() == (old @items).keys() + [id] }
 
   if @items.has(id) { fail :duplicate_id }
   @items[id] = Item { group }
@@ -81,12 +92,26 @@ pub fn Deck.add(edit self, id: Str, take group: Text? = none) fails Refusal {
 
 // Moves an item to a group, or out of its group if that's none. Its schedule stays as it is.
 pub fn Deck.set_group(edit self, id: Str, take group: Text?) fails Refusal {
+  claim succeeds == (old @items).has(id)
+  claim if fails { identical(self, old self) }
+  claim if succeeds {
+    @items.get(id) == Item { ..(old @items)[id], group: old group }
+  }
+
+  claim every other: Text { other == id or @items.get(other) == (old @items).get(other) }
+
   edit found = @items.get(id) else fail :unknown_id
   found.group = group
 }
 
 // Removes the items that have these ids, in one pass over the deck.
 pub fn Deck.remove(edit self, ids: [Text]) fails Refusal {
+  claim succeeds == every id in ids { (old @items).has(id) }
+  claim if fails { identical(self, old self) }
+  claim if succeeds {
+    @items.entry_list() == (old @items).entry_list().filter(entry => not ids.has(entry.key))
+  }
+
   if not ids.all(id => @items.has(id)) { fail :unknown_id }
 
   // Unlike `swap_remove`, this keeps the order in which new items will be started.
@@ -121,7 +146,6 @@ pub fn Deck.review(edit self, id: Str, grade: Grade, moment: Moment) -> Moment f
   claim succeeds
     == (old @settings.day_of(moment) is some(day) and (old self).accepts(id, Now { moment, day }))
   claim if fails { identical(self, old self) }
-  claim @settings == old @settings
   claim if succeeds {
     result == (old self).preview(id, grade, moment) and @due(id) == result
   }
@@ -140,7 +164,14 @@ pub fn Deck.review(edit self, id: Str, grade: Grade, moment: Moment) -> Moment f
 pub fn Deck.log(self, date: Date) -> DayLog { @history.get(date) else DayLog {} }
 
 // Frees the logs of earlier days. Only the current day's log affects its queue.
-pub fn Deck.forget_logs_before(edit self, date: Date) { @history.retain((day, _) => day >= date) }
+pub fn Deck.forget_logs_before(edit self, date: Date) {
+  claim identical(@items, old @items)
+  claim every day: Date {
+    identical(@history.get(day), if day >= date { (old @history).get(day) } else { none })
+  }
+
+  @history.retain((day, _) => day >= date)
+}
 
 fn Deck.item_after(self, id: Str, grade: Grade, now: Now) -> Item fails Refusal {
   claim succeeds == @accepts(id, now)

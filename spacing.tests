@@ -143,6 +143,32 @@ test "old logs can be forgotten" {
   expect deck.log(date("2027-03-02")) == DayLog { reviewed: Set.of(["cat"]) }
 }
 
+test "forgetting last week's logs leaves today's limit and sibling turns" {
+  var deck = deck_with_siblings(Settings { daily_limit: 1 })
+  _ = deck.review("back", :easy, at("2027-03-01 09:00"))
+  _ = deck.review("other", :easy, at("2027-03-02 09:00"))
+  deck.forget_logs_before(date("2027-02-22"))
+  expect deck.review("front", :easy, at("2027-03-01 09:01")) fails :sibling_reviewed
+  expect deck.review("front", :easy, at("2027-03-02 09:01")) fails :daily_limit
+}
+
+test "forgetting logs, regrouping and new settings leave the items as they were" {
+  var deck = Deck.new()
+  deck.add("new")
+  deck.items["learning"] = Item { ..on_step(1, "2027-03-01 09:00", 10), ease: 180 }
+  deck.items["long-term"] = Item { ..due_on("2027-03-01", 10), ease: 290 }
+  before = deck.items.entry_list()
+
+  deck.forget_logs_before(date("2027-03-02"))
+  expect deck.items.entry_list() == before
+  deck.set_settings(Settings { step_minutes: [5], max_interval_days: 2 })
+  expect deck.items.entry_list() == before
+  for entry in before {
+    deck.set_group(entry.key, "cat")
+    expect deck.items[entry.key] == Item { ..entry.value, group: "cat" }
+  }
+}
+
 // On 2027-03-01, "back" is the most overdue, and is a sibling of "front".
 fn deck_with_siblings(take settings: Settings = Settings {}) -> Deck {
   var deck = Deck.new(settings)
