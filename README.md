@@ -42,6 +42,7 @@ demo/main.stet follows a learner through a two-month absence. Build it with
 | `preview(id, grade, now)` | Returns what `review` would, and changes nothing. |
 | `due(id)`, `items` | An item's true due time, and each item's group, stage and ease. |
 | `settings`, `set_settings(settings)` | Reads or changes the settings. |
+| `date_at(now)` | The user's date, by their time zone and start of day. It may not be the UTC date. |
 | `log(date)`, `forget_logs_before(date)` | What was reviewed on a day. Logs are kept until you forget them. |
 
 A call that's refused fails with a `Refusal`, and changes nothing. A review is refused if the item

@@ -160,6 +160,20 @@ pub fn Deck.review(edit self, id: Str, grade: Grade, moment: Moment) -> Moment f
   after.due(@settings) else panic("a graded item isn't new")
 }
 
+// Returns the user's date at a moment, which is what `log` and `forget_logs_before` take. It
+// follows the time zone and the start of the day in the settings, so it may not be the UTC date.
+pub fn Deck.date_at(self, moment: Moment) -> Date fails Refusal {
+  spec minutes_ahead = @settings.utc_offset_minutes - 60 * @settings.day_start_hour
+  spec day = (moment.micros() + minutes_ahead * 60_000_000).floor_div(86_400_000_000)
+
+  claim succeeds == (@settings.day_of(moment) is not none)
+  claim if succeeds {
+    result.day_number() == day and result == @now_at(moment).date()
+  }
+
+  @now_at(moment).date()
+}
+
 // Returns what was reviewed on one of the user's days.
 pub fn Deck.log(self, date: Date) -> DayLog { @history.get(date) else DayLog {} }
 

@@ -133,6 +133,28 @@ test "a clock that jumps far ahead and back neither resets the limit nor blocks 
   expect deck.review("c", :easy, at("2027-03-02 09:00")) succeeds
 }
 
+test "the user's date follows their time zone and start of day, and finds that day's log" {
+  (utc_offset_minutes, day_start_hour, moment, expected) = each(
+    (-300, 0, "2027-01-16 04:59", "2027-01-15"),
+    (-300, 0, "2027-01-16 05:00", "2027-01-16"),
+    (330, 0, "2027-01-16 18:30", "2027-01-17"),
+    (0, 4, "2027-01-16 03:59", "2027-01-15"),
+    (-1080, 23, "2027-01-16 16:59", "2027-01-14"),
+  )
+
+  var deck = Deck.new(Settings { utc_offset_minutes, day_start_hour })
+  deck.add("cat")
+  _ = deck.review("cat", :easy, at(moment))
+  expect deck.date_at(at(moment)) == date(expected)
+  expect deck.log(date(expected)).reviewed == Set.of(["cat"])
+}
+
+test "a time that's off the calendar has no date and no queue" {
+  moment = at(each("0000-12-31 23:59", "9900-01-01 00:00"))
+  expect Deck.new().date_at(moment) fails :time_out_of_range
+  expect Deck.new().queue(moment) fails :time_out_of_range
+}
+
 test "old logs can be forgotten" {
   var deck = Deck.new()
   deck.add("cat")

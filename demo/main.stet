@@ -32,7 +32,7 @@ fn study(edit deck: Deck, morning: Moment, edit learner: random.Rng) {
     }
   }
 
-  date = time.date(morning)
+  date = deck.date_at(morning)
   log = deck.log(date)
   bar = "+".repeat(log.new.size) + "#".repeat(log.reviewed.size - log.new.size)
   postponed = deck.queue(now).postponed.size
