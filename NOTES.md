@@ -9,6 +9,9 @@
   item can share a day with a sibling.
 - **Where do learning steps go in "most overdue for their interval"?** They have no interval of days
   yet, and lose their point if they wait behind a backlog, so here they go first.
+- **May a caller forget today's log?** That would reset the day's limits and sibling turns, so here
+  `forget_logs_before` always keeps the newest log, whatever date it's given. The deck has no clock,
+  so it can't protect a day that the clock goes back to after a review on a later one.
 
 ## Rules that must always hold
 1. From the same state, a better grade never brings an item back sooner.
@@ -17,6 +20,9 @@
 4. An item that's postponed keeps its true due date.
 5. The items that are most overdue for their interval come first.
 6. Nothing that's due is dropped: it's in the queue, or it's postponed by rule 2 or 3.
+
+In rules 2 and 3, a day is one of my dates, as `date_at` gives it, and they're counted from its log.
+If I forget a day's log and then set my clock back to that day, it starts afresh.
 
 ## Other rules
 - A learning step ends with the day at the latest, so a 10-minute step at 23:55 is due at midnight.

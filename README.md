@@ -43,10 +43,15 @@ demo/main.stet follows a learner through a two-month absence. Build it with
 | `due(id)`, `items` | An item's true due time, and each item's group, stage and ease. |
 | `settings`, `set_settings(settings)` | Reads or changes the settings. |
 | `date_at(now)` | The user's date, by their time zone and start of day. It may not be the UTC date. |
-| `log(date)`, `forget_logs_before(date)` | What was reviewed on a day. Logs are kept until you forget them. |
+| `log(date)`, `forget_logs_before(date)` | What was reviewed on a day. Logs are kept until you forget them, and the newest is never forgotten. |
 
 A call that's refused fails with a `Refusal`, and changes nothing. A review is refused if the item
 isn't due, or if it would break a limit or the rule for siblings.
+
+A day's limits and sibling turns are counted from its log. So take the dates for `log` and
+`forget_logs_before` from `date_at`, as in `deck.forget_logs_before(deck.date_at(now - 24h * 7))`,
+and keep a few days in case the clock or the time zone goes back. A day whose log has been forgotten
+starts afresh if the clock returns to it.
 
 | Setting | Default | Meaning |
 |-|-|-|

@@ -33,6 +33,21 @@ pub fn review_from_queue(edit deck: Deck, position: Size, grade: Grade, now: Mom
   true
 }
 
+// Forgetting logs leaves today as it was. It takes both a date in the future and a clock that has
+// gone back from a later day's review to lose today's log.
+pub fn forgetting_keeps_today(edit deck: Deck, before: Date, now: Moment) -> ProofOnly<Bool> {
+  claim result
+
+  today = deck.date_at(now) catch _ { return proof_only(true) }
+  spec was = deck
+  deck.forget_logs_before(before)
+  proof_only(
+    if before <= today or not was.has_log_after(today) {
+      identical(deck.log(today), was.log(today))
+    },
+  )
+}
+
 pub data Review { id: Text, grade: Grade, at: Moment }
 
 // Once an item has had a long-term review, no sibling in long-term review is offered or accepted on

@@ -177,14 +177,21 @@ pub fn Deck.date_at(self, moment: Moment) -> Date fails Refusal {
 // Returns what was reviewed on one of the user's days.
 pub fn Deck.log(self, date: Date) -> DayLog { @history.get(date) else DayLog {} }
 
-// Frees the logs of earlier days. Only the current day's log affects its queue.
+// Frees the logs of the days before one of the user's dates. The newest log is always kept: the
+// deck has no clock, so that day may not be over, and its limits and sibling turns depend on its
+// log.
 pub fn Deck.forget_logs_before(edit self, date: Date) {
   claim identical(@items, old @items)
   claim every day: Date {
-    identical(@history.get(day), if day >= date { (old @history).get(day) } else { none })
+    if day < date and (old self).has_log_after(day) {
+      not @history.has(day)
+    } else {
+      identical(@history.get(day), (old @history).get(day))
+    }
   }
 
-  @history.retain((day, _) => day >= date)
+  newest = @history.keys().max() else return
+  @history.retain((day, _) => day >= min(date, newest))
 }
 
 fn Deck.item_after(self, id: Str, grade: Grade, now: Now) -> Item fails Refusal {
@@ -208,4 +215,8 @@ spec fn Deck.accepts(self, id: Str, now: Now) -> Bool {
   @items.get(id) is some(found)
     and found.is_ready(now)
     and @log(now.date()).allows(id, found, @items, @settings)
+}
+
+internal spec fn Deck.has_log_after(self, date: Date) -> Bool {
+  any day, _ in @history { day > date }
 }

@@ -174,6 +174,28 @@ test "forgetting last week's logs leaves today's limit and sibling turns" {
   expect deck.review("front", :easy, at("2027-03-02 09:01")) fails :daily_limit
 }
 
+test "forgetting the logs before the UTC date doesn't reopen the user's day" {
+  var deck = Deck.new(Settings { utc_offset_minutes: -300, daily_limit: 1 })
+  for id in ["cat", "dog"] { deck.add(id) }
+  _ = deck.review("cat", :easy, at("2027-01-16 01:00"))
+  deck.forget_logs_before(date("2027-01-16"))
+  expect deck.review("dog", :easy, at("2027-01-16 01:01")) fails :daily_limit
+
+  // Once a later day has had a review, that one is over.
+  _ = deck.review("dog", :easy, at("2027-01-16 05:00"))
+  deck.forget_logs_before(date("2027-01-16"))
+  expect deck.log(date("2027-01-15")) == DayLog {}
+}
+
+test "forgetting every log doesn't give a sibling a second turn today" {
+  var deck = deck_with_siblings()
+  _ = deck.review("other", :easy, at("2027-03-01 09:00"))
+  _ = deck.review("back", :easy, at("2027-03-02 09:00"))
+  deck.forget_logs_before(date("9999-12-31"))
+  expect deck.log(date("2027-03-01")) == DayLog {}
+  expect deck.review("front", :easy, at("2027-03-02 09:01")) fails :sibling_reviewed
+}
+
 test "forgetting logs, regrouping and new settings leave the items as they were" {
   var deck = Deck.new()
   deck.add("new")
