@@ -15,9 +15,10 @@ internal fn most_urgent_first(items: Map<Text, Item>, now: Now) -> List<Text> {
     if item.is_ready(now) { result.has(id) }
   }
 
-  claim is_in_order(result, items, now)
+  claim is_in_order(result, items, now) and has_no_repeats(result)
 
   var ids = items.filter_map((id, item) => if item.is_ready(now) { some(copy id) } else { none })
+  prove has_no_repeats(ids)
   ids.sort_by(id => rank(items[id], now))
   prove every j in 0..ids.size {
     every i in 0..j { may_precede(items[ids[i]], items[ids[j]], now) }
@@ -44,6 +45,8 @@ internal spec fn is_in_order(ids: [Text], items: Map<Text, Item>, now: Now) -> B
     every i in 0..j { may_precede(items[ids[i]], items[ids[j]], now) }
   }
 }
+
+internal spec fn has_no_repeats(ids: [Text]) -> Bool { ids.all_distinct(id => id) }
 
 // Learning steps come first and new items last. Between them, the long-term reviews go by days late
 // divided by interval, from the highest.

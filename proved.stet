@@ -11,14 +11,14 @@ pub proof fn better_grades_never_come_sooner(deck: Deck, id: Text, now: Moment) 
   }
 }
 
-// An item whose due time has come is in the queue or postponed, and no other is offered unless it's
-// new. This ties the queue's idea of what's due to the time that users are told.
+// An item whose due time has come is either ready or postponed. No other is postponed, or offered
+// unless it's new. This ties the queue's idea of what's due to the time that users are told.
 pub proof fn queue_follows_due_times(deck: Deck, id: Text, now: Moment) {
-  claim if deck.queue(now) returns queue and deck.due(id) returns some(due) {
-    if due <= now {
-      queue.ready.has(id) or queue.postponed.has(id)
-    } else {
-      not queue.ready.has(id)
+  claim if deck.queue(now) returns queue and deck.due(id) returns due {
+    match due {
+      some(time) if time <= now => queue.ready.has(id) != queue.postponed.has(id)
+      some(_) => not queue.ready.has(id) and not queue.postponed.has(id)
+      none => not queue.postponed.has(id)
     }
   }
 }

@@ -3,7 +3,7 @@
 import ./allowance { Allowance, DayLog }
 import ./config { Now, Settings }
 import ./item { Item }
-import ./order { is_in_order, may_precede, most_urgent_first }
+import ./order { has_no_repeats, is_in_order, may_precede, most_urgent_first }
 
 pub data Queue {
   // The ids of the items to review now, with the most urgent first.
@@ -25,6 +25,20 @@ internal fn build(items: Map<Text, Item>, log: DayLog, now: Now, settings: Setti
     invariant is_in_order(ready, items, now)
     invariant every earlier in ready {
       every later in at..waiting.size { may_precede(items[earlier], items[waiting[later]], now) }
+    }
+
+    invariant is_in_order(postponed, items, now)
+    invariant every earlier in postponed {
+      every later in at..waiting.size { may_precede(items[earlier], items[waiting[later]], now) }
+    }
+
+    invariant every held in postponed {
+      items[held].is_ready(now) and items[held].stage is not :new
+    }
+
+    invariant lists_each_once(ready, postponed)
+    invariant every later in at..waiting.size {
+      not ready.has(waiting[later]) and not postponed.has(waiting[later])
     }
 
     invariant keeps_siblings_apart(ready, items, log)
@@ -83,6 +97,9 @@ internal spec fn is_right(
   settings: Settings,
 ) -> Bool {
   is_in_order(queue.ready, items, now)
+    and is_in_order(queue.postponed, items, now)
+    and lists_each_once(queue.ready, queue.postponed)
+    and (every id in queue.postponed { items[id].is_ready(now) and items[id].stage is not :new })
     and (every id in queue.ready {
       items[id].is_ready(now) and log.allows(id, items[id], items, settings)
     })
@@ -94,6 +111,12 @@ internal spec fn is_right(
       }
     })
     and every id in queue.postponed { has_to_wait(id, queue.ready, items, log, settings) }
+}
+
+spec fn lists_each_once(ready: [Text], postponed: [Text]) -> Bool {
+  has_no_repeats(ready)
+    and has_no_repeats(postponed)
+    and every id in ready { not postponed.has(id) }
 }
 
 // Either the day is full, or the item is in long-term review and its group has had its turn.

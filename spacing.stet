@@ -121,6 +121,9 @@ pub fn Deck.remove(edit self, ids: [Text]) fails Refusal {
 
 // Returns when an item's next review is due, which may be in the past. A new item has no due time.
 pub fn Deck.due(self, id: Str) -> Moment? fails Refusal {
+  claim succeeds == @items.has(id)
+  claim if succeeds { (result is none) == (@items[id].stage is :new) }
+
   found = @items.get(id) else fail :unknown_id
   found.due(@settings)
 }
