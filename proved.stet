@@ -23,6 +23,25 @@ pub proof fn queue_follows_due_times(deck: Deck, id: Text, now: Moment) {
   }
 }
 
+// When places are scarce, none goes to a new item, or to one that's less overdue for its interval,
+// while a long-term review that's in no group is postponed.
+pub proof fn places_go_to_the_most_overdue(deck: Deck, chosen: Text, held: Text, now: Moment) {
+  claim if deck.queue(now) returns queue
+      and deck.date_at(now) returns today
+      and queue.ready.has(chosen)
+      and not deck.log(today).reviewed.has(chosen)
+      and queue.postponed.has(held)
+      and deck.items[held].stage is :long_term(waiting)
+      and (deck.items[held].group is none) {
+    match deck.items[chosen].stage {
+      :new => false
+      :learning(_) => true
+      :long_term(first) => (today.day_number() - first.due.day_number()) * waiting.interval
+        >= (today.day_number() - waiting.due.day_number()) * first.interval
+    }
+  }
+}
+
 // Whatever the queue offers can be reviewed, with any grade.
 pub fn review_from_queue(edit deck: Deck, position: Size, grade: Grade, now: Moment) -> Bool {
   claim result

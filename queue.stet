@@ -64,7 +64,9 @@ internal fn build(items: Map<Text, Item>, log: DayLog, now: Now, settings: Setti
     }
 
     invariant every group in allowance.used_groups { is_used(group, ready, items, log) }
-    invariant every held in postponed { has_to_wait(held, ready, items, log, settings) }
+    invariant every done in waiting[..at] {
+      ready.has(done) or has_to_wait(done, ready, items, log, now, settings)
+    }
 
     item = items[id]
     if allowance.refusal(id, item) is none {
@@ -110,7 +112,11 @@ internal spec fn is_right(
         queue.ready.has(id) or queue.postponed.has(id)
       }
     })
-    and every id in queue.postponed { has_to_wait(id, queue.ready, items, log, settings) }
+    and every id, item in items {
+      if item.is_ready(now) {
+        queue.ready.has(id) or has_to_wait(id, queue.ready, items, log, now, settings)
+      }
+    }
 }
 
 spec fn lists_each_once(ready: [Text], postponed: [Text]) -> Bool {
@@ -119,25 +125,46 @@ spec fn lists_each_once(ready: [Text], postponed: [Text]) -> Bool {
     and every id in ready { not postponed.has(id) }
 }
 
-// Either the day is full, or the item is in long-term review and its group has had its turn.
+// Whether a limit or a sibling keeps this item out of the queue. What it lacks has to have gone to
+// the day's earlier reviews, or to items that are at least as urgent.
 spec fn has_to_wait(
   id: Text,
   ready: [Text],
   items: Map<Text, Item>,
   log: DayLog,
+  now: Now,
   settings: Settings,
 ) -> Bool {
-  log.reviewed.size + first_today(ready, log) >= settings.daily_limit
-    or (items.get(id) is some(item)
-      and item.stage is :long_term(..)
-      and item.group is some(group)
-      and is_used(group, ready, items, log))
+  item = items.get(id) else return false
+  lacks_place = not log.reviewed.has(id)
+    and log.reviewed.size + first_today(ready, log) >= settings.daily_limit
+    and every other in ready {
+      log.reviewed.has(other) or goes_ahead(other, item, items, now)
+    }
+
+  lacks_new_place = item.stage is :new
+    and not log.new.has(id)
+    and log.new.size + new_today(ready, items, log) >= settings.new_limit
+
+  lacks_turn = item.stage is :long_term(..)
+    and item.group is some(group)
+    and (log.has_used(group, items) or any other in ready {
+      takes_turn(other, group, items) and goes_ahead(other, item, items, now)
+    })
+
+  lacks_place or lacks_new_place or lacks_turn
+}
+
+spec fn goes_ahead(id: Text, of: Item, items: Map<Text, Item>, now: Now) -> Bool {
+  items.get(id) is some(item) and may_precede(item, of, now)
+}
+
+spec fn takes_turn(id: Text, group: Text, items: Map<Text, Item>) -> Bool {
+  items.get(id) is some(item) and item.stage is :long_term(..) and item.group == group
 }
 
 spec fn is_used(group: Text, ready: [Text], items: Map<Text, Item>, log: DayLog) -> Bool {
-  log.has_used(group, items) or any id in ready {
-    items.get(id) is some(item) and item.stage is :long_term(..) and item.group == group
-  }
+  log.has_used(group, items) or any id in ready { takes_turn(id, group, items) }
 }
 
 // Reviewing all of these would add no more items to the day than each limit has room for.
