@@ -16,6 +16,8 @@ pub data DayLog {
 
 // Notes a review of an item, given as it was before that review.
 internal fn DayLog.record(edit self, id: Str, item: Item) {
+  claim @holds(id, item) and @extends(old self) and @adds_only(old self, id, item)
+
   @reviewed.add(id)
   if item.stage is :new { @new.add(id) }
   if item.stage is :long_term(..) { @long_term.add(id) }
@@ -28,6 +30,21 @@ internal spec fn DayLog.holds(self, id: Str, item: Item) -> Bool {
     and (item.stage is not :new or @new.has(id))
     and if item.stage is :long_term(..) {
       @long_term.has(id) and if item.group is some(group) { @groups.has(group) }
+    }
+}
+
+// Whether the log has nothing but an earlier one's entries, and those for a review of this item.
+internal spec fn DayLog.adds_only(self, earlier: DayLog, id: Str, item: Item) -> Bool {
+  is_long_term = item.stage is :long_term(..)
+  (every other in @reviewed { earlier.reviewed.has(other) or other == id })
+    and (every other in @new {
+      earlier.new.has(other) or (other == id and item.stage is :new)
+    })
+    and (every other in @long_term {
+      earlier.long_term.has(other) or (other == id and is_long_term)
+    })
+    and every group in @groups {
+      earlier.groups.has(group) or (item.group == group and is_long_term)
     }
 }
 

@@ -1,7 +1,7 @@
 // Rules about several calls. This file is only here for its proofs, and users can't import it.
 
 import time { Date }
-import ./spacing { Deck, Grade }
+import ./spacing { Deck, Grade, Settings }
 
 // From the same state, a better grade never gives an earlier next review, and none gives one that
 // has already come. `Deck.review` claims to schedule just what `preview` says.
@@ -69,27 +69,74 @@ pub fn forgetting_keeps_today(edit deck: Deck, before: Date, now: Moment) -> Pro
 
 pub data Review { id: Text, grade: Grade, at: Moment }
 
+// Every call that edits a deck.
+pub type Call =
+  | review(Review)
+  | add(Text, Text?)
+  | set_group(Text, Text?)
+  | remove(List<Text>)
+  | set_settings(Settings)
+  | forget_logs_before(Date)
+
 // Once an item has had a long-term review, no sibling in long-term review is offered or accepted on
-// that day, whatever is reviewed in between, on that day or any other.
-pub fn sibling_is_held(edit deck: Deck, first: Review, between: [Review], last: Review) -> Bool {
+// that date, whatever is called in between, short of forgetting that date's log.
+pub fn sibling_is_held(edit deck: Deck, first: Review, between: [Call], last: Review) -> Bool {
   claim result
 
-  day = deck.settings.day_of(first.at) else return true
-  if deck.settings.day_of(last.at) != day { return true }
+  today = deck.date_at(first.at) catch _ { return true }
   group = long_term_group(deck, first.id) else return true
   _ = deck.review(first.id, first.grade, first.at) catch _ { return true }
-  for review in between {
-    invariant deck.settings == old deck.settings
-    invariant deck.log(Date.from_day_number(day)).groups.has(group)
+  for call in between {
+    invariant deck.log(today).groups.has(group)
 
-    _ = deck.review(review.id, review.grade, review.at) catch _ { continue }
+    if call is :forget_logs_before(date) and date > today { return true }
+    make(edit deck, call) catch _ { continue }
   }
 
-  if long_term_group(deck, last.id) != group { return true }
+  last_date = deck.date_at(last.at) catch _ { return true }
+  if last_date != today or long_term_group(deck, last.id) != group { return true }
   queue = deck.queue(last.at) catch _ { return false }
   if queue.ready.has(last.id) { return false }
   _ = deck.review(last.id, last.grade, last.at) catch _ { return true }
   false
+}
+
+// From a date's first review on, whatever is called, no more different items are accepted on that
+// date than the highest daily limit that's been set, unless its log is forgotten.
+pub fn day_stays_within_limit(edit deck: Deck, today: Date, calls: [Call], limit: Size) -> Bool {
+  claim result
+
+  if not deck.log(today).reviewed.is_empty() { return true }
+  var accepted = Set<Text>()
+  for call in calls {
+    invariant every id in accepted { deck.log(today).reviewed.has(id) }
+    invariant deck.log(today).reviewed.size <= limit
+
+    if deck.settings.daily_limit > limit { return true }
+    if call is :forget_logs_before(date) and date > today { return true }
+    make(edit deck, call) catch _ { continue }
+    if call is :review(review) {
+      date = deck.date_at(review.at) catch _ { return false }
+      if date == today { accepted.add(review.id) }
+    }
+  }
+
+  accepted.size <= limit
+}
+
+fn make(edit deck: Deck, call: Call) {
+  claim every day: Date {
+    (call is :forget_logs_before(date) and date > day) or deck.log(day).extends((old deck).log(day))
+  }
+
+  match call {
+    :review(review) => _ = deck.review(review.id, review.grade, review.at)
+    :add(id, group) => deck.add(id, group)
+    :set_group(id, group) => deck.set_group(id, group)
+    :remove(ids) => deck.remove(ids)
+    :set_settings(settings) => deck.set_settings(settings)
+    :forget_logs_before(date) => deck.forget_logs_before(date)
+  }
 }
 
 fn long_term_group(deck: Deck, id: Str) -> Text? {

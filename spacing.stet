@@ -141,6 +141,8 @@ pub fn Deck.queue(self, moment: Moment) -> Queue fails Refusal {
 
 // Returns when the item would next be due if it were given this grade now, as for a button's label.
 pub fn Deck.preview(self, id: Str, grade: Grade, moment: Moment) -> Moment fails Refusal {
+  claim succeeds == (@settings.day_of(moment) is some(day) and @accepts(id, Now { moment, day }))
+
   @item_after(id, grade, @now_at(moment)).due(@settings) else panic("a graded item isn't new")
 }
 
@@ -155,6 +157,18 @@ pub fn Deck.review(edit self, id: Str, grade: Grade, moment: Moment) -> Moment f
 
   claim every other: Text { other == id or @items.get(other) == (old @items).get(other) }
   claim if succeeds { @log(@now_at(moment).date()).holds(id, (old @items)[id]) }
+
+  // A review uses up nothing but its own place and its own group's turn, on its own day.
+  claim if succeeds {
+    today = @date_at(moment)
+    @log(today).adds_only((old self).log(today), id, (old @items)[id])
+  }
+
+  claim if succeeds {
+    every date: Date {
+      date == @date_at(moment) or identical(@history.get(date), (old @history).get(date))
+    }
+  }
 
   now = @now_at(moment)
   after = @item_after(id, grade, now)
@@ -178,7 +192,11 @@ pub fn Deck.date_at(self, moment: Moment) -> Date fails Refusal {
 }
 
 // Returns what was reviewed on one of the user's days.
-pub fn Deck.log(self, date: Date) -> DayLog { @history.get(date) else DayLog {} }
+pub fn Deck.log(self, date: Date) -> DayLog {
+  claim identical(result, @history.get(date) else DayLog {})
+
+  @history.get(date) else DayLog {}
+}
 
 // Frees the logs of the days before one of the user's dates. The newest log is always kept: the
 // deck has no clock, so that day may not be over, and its limits and sibling turns depend on its
