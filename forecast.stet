@@ -11,6 +11,14 @@ internal data Forecast { items: Map<Int, Int> = Map(), siblings: Map<Int, Int> =
 
 // Counts the long-term reviews that are due on each day after today, and those of one group.
 internal fn Forecast.of(items: Map<Text, Item>, group: Text?, today: Day) -> Forecast {
+  claim every day: Int {
+    if day > today {
+      (result.items.get(day) else 0) == items.values().count(item => falls_on(item, day))
+        and (result.siblings.get(day) else 0)
+          == items.values().count(item => falls_on(item, day) and is_in(item, group))
+    }
+  }
+
   var forecast = Forecast {}
   for _, item in items {
     :long_term(long_term) = item.stage else continue
@@ -29,7 +37,7 @@ internal fn Forecast.nudge(self, today: Day, target: Days, shortest: Days, longe
   require shortest <= min(target + slack(target), longest) and target <= longest
   claim shortest <= result <= longest and (result - target).abs() <= slack(target)
   claim every other in shortest..longest + 1 {
-    if (other - target).abs() <= slack(target) { @load(today + result) <= @load(today + other) }
+    if (other - target).abs() <= slack(target) { @is_no_busier(today + result, today + other) }
   }
 
   first = max(target - slack(target), shortest)
@@ -52,5 +60,21 @@ fn Forecast.load(self, day: Int) -> (Int, Int) {
 // How far an interval may be nudged either way: a tenth of it, from a day up to a week. A day is
 // too much of an interval of one or two.
 internal fn slack(interval: Days) -> Int {
+  claim 0 <= result <= min(max(interval / 10, 1), 7) and (result == 0) == (interval <= 2)
+  claim result >= min(interval / 10, 7)
+
   if interval < 3 { 0 } else { (interval / 10).clamp(1, max_slack) }
 }
+
+// Whether a day has fewer siblings than another, or as many and no more reviews.
+internal spec fn Forecast.is_no_busier(self, day: Int, other: Int) -> Bool {
+  more_siblings = (@siblings.get(day) else 0) - (@siblings.get(other) else 0)
+  more_items = (@items.get(day) else 0) - (@items.get(other) else 0)
+  more_siblings < 0 or (more_siblings == 0 and more_items <= 0)
+}
+
+spec fn falls_on(item: Item, day: Int) -> Bool {
+  item.stage is :long_term(long_term) and long_term.due.day_number() == day
+}
+
+spec fn is_in(item: Item, group: Text?) -> Bool { group is some(name) and item.group == name }

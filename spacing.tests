@@ -58,6 +58,22 @@ test "items that are reviewed together are spread over the nearby days" {
   expect counts.keys().min() == at("2027-03-28 00:00")
 }
 
+test "a review steers away from a sibling's day, even to a busier one" {
+  // Each of these aims for 10 days, and can move by one.
+  (item, grade) = each(
+    (due_on("2027-03-01", 4), Grade.easy),
+    (due_on("2027-02-25", 8), Grade.hard),
+    (on_step(1, "2027-03-01 09:00", 10), Grade.easy),
+  )
+
+  var deck = Deck.new()
+  deck.items["front"] = Item { ..item, group: "cat" }
+  deck.items["back"] = due_on("2027-03-11", 20, "cat")
+  deck.items["sound"] = due_on("2027-03-10", 20, "cat")
+  for id in ["a", "b", "c"] { deck.items[id] = due_on("2027-03-12", 20, "dog") }
+  expect deck.review("front", grade, at("2027-03-01 09:00")) == at("2027-03-12 00:00")
+}
+
 test "an empty deck has an empty queue" {
   expect Deck.new().queue(at("2027-03-01 09:00"))
     == Queue { ready: [], postponed: [], next_step: none }
