@@ -22,6 +22,22 @@ internal data Scheduler { now: Now, settings: Settings, forecast: Forecast }
 internal fn Scheduler.after_review(self, item: Item, grade: Grade) -> Item {
   require item.is_ready(@now)
   claim result.stage is not :new and result.group == item.group
+  claim @is_right(item, grade, result)
+
+  // A forgotten item is never put off past today, and never resumes at a longer interval.
+  claim if grade is :failed {
+    result.stage is :learning(next)
+      and next.due <= @settings.start_of(@now.day + 1)
+      and if item.stage is :long_term(was) { next.interval <= was.interval }
+  }
+
+  // A pass never sends an item back to the steps, and makes its interval longer unless that has
+  // come within a nudge of the maximum.
+  claim if item.stage is :long_term(was) and grade is not :failed {
+    result.stage is :long_term(next)
+      and (next.interval > was.interval
+        or next.interval >= @settings.max_interval_days - slack(@settings.max_interval_days))
+  }
 
   match item.stage {
     :new => Item { ..item, stage: @after_step(0, 1, grade) }
@@ -38,6 +54,8 @@ internal fn Scheduler.after_review(self, item: Item, grade: Grade) -> Item {
 }
 
 fn Scheduler.after_step(self, step: Size, interval: Days, grade: Grade) -> Stage {
+  claim @follows_steps(step, interval, grade, result)
+
   // The user may have removed steps since the item reached this one.
   last = @settings.step_minutes.size - 1
   current = min(step, last)
@@ -52,6 +70,7 @@ fn Scheduler.after_step(self, step: Size, interval: Days, grade: Grade) -> Stage
 
 fn Scheduler.after_interval(self, was: LongTerm, ease: Ease, grade: Grade) -> Stage {
   require was.due.day_number() <= @now.day
+  claim @follows_interval(was, ease, grade, result)
 
   // An item that's recalled late has lasted longer than its interval, and gets credit for part of
   // the delay. That's what keeps a cleared backlog from coming straight back.
@@ -91,4 +110,90 @@ fn Scheduler.nudged(self, target: Int, shortest: Days) -> Days {
 
   longest = @settings.max_interval_days
   @forecast.nudge(@now.day, min(target, longest), shortest, longest)
+}
+
+// All that's claimed of a review. Its numbers are those in README.md and NOTES.md, and are written
+// out again so that a slip in the constants above is caught too.
+internal spec fn Scheduler.is_right(self, item: Item, grade: Grade, after: Item) -> Bool {
+  opaque
+
+  after.group == item.group and match item.stage {
+    :new => after.ease == item.ease and @follows_steps(0, 1, grade, after.stage)
+    :learning(was) =>
+      after.ease == item.ease and @follows_steps(was.step, was.interval, grade, after.stage)
+    :long_term(was) => after.ease == changed_ease(item.ease, grade)
+      and @follows_interval(was, item.ease, grade, after.stage)
+  }
+}
+
+spec fn changed_ease(ease: Int, grade: Grade) -> Int {
+  match grade {
+    :failed => max(ease - 20, 130)
+    :hard => max(ease - 15, 130)
+    :easy => min(ease + 5, 300)
+  }
+}
+
+// No step changes the interval that the item will resume at.
+spec fn Scheduler.follows_steps(
+  self,
+  step: Int,
+  interval: Int,
+  grade: Grade,
+  after: Stage,
+) -> Bool {
+  steps = @settings.step_minutes.size
+  match grade {
+    :failed => @is_on_step(after, 0, interval)
+    :hard => @is_on_step(after, min(step, steps - 1), interval)
+    :easy if step + 1 < steps => @is_on_step(after, step + 1, interval)
+    :easy => @is_nudged_from(after, interval, 1)
+  }
+}
+
+spec fn Scheduler.follows_interval(
+  self,
+  was: LongTerm,
+  ease: Int,
+  grade: Grade,
+  after: Stage,
+) -> Bool {
+  late = @now.day - was.due.day_number()
+  hard = max((was.interval + late / 4) * 120 / 100, was.interval + 1)
+  easy = max((was.interval + late / 2) * ease / 100, hard + 1)
+  longest = @settings.max_interval_days
+  match grade {
+    :failed => @is_on_step(after, 0, max(was.interval / 4, 1))
+    :hard => @is_nudged_from(after, hard, if hard < longest { was.interval + 1 } else { 1 })
+    // Easy can't use a day before the one that hard would get, which may have been nudged too.
+    :easy => @is_nudged_from(after, easy, min(hard, longest) + @slack_at(hard))
+  }
+}
+
+spec fn Scheduler.is_on_step(self, stage: Stage, step: Int, interval: Int) -> Bool {
+  :learning(learning) = stage else return false
+  minutes = @settings.step_minutes.get(learning.step) else return false
+  learning.step == step
+    and learning.interval == interval
+    and learning.due == min(@now.moment + 1m * minutes, @settings.start_of(@now.day + 1))
+}
+
+// The interval is within the target's slack, and no other that is, from `shortest` to the user's
+// maximum, ends on a lighter day.
+spec fn Scheduler.is_nudged_from(self, stage: Stage, target: Int, shortest: Int) -> Bool {
+  :long_term(next) = stage else return false
+  longest = @settings.max_interval_days
+  aim = min(target, longest)
+  next.due.day_number() == @now.day + next.interval
+    and aim - @slack_at(target) <= next.interval <= min(aim + @slack_at(target), longest)
+    and every other in shortest..longest + 1 {
+      if aim - @slack_at(target) <= other <= aim + @slack_at(target) {
+        @forecast.is_no_busier(@now.day + next.interval, @now.day + other)
+      }
+    }
+}
+
+spec fn Scheduler.slack_at(self, target: Int) -> Int {
+  aim = min(target, @settings.max_interval_days)
+  if aim <= 2 { 0 } else { min(max(aim / 10, 1), 7) }
 }

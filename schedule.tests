@@ -58,6 +58,12 @@ test "a forgotten item is learned again, and resumes at a quarter of its interva
   expect item == Item { ..due_on("2027-03-11", 10), ease: 230 }
 }
 
+test "no learning step changes the ease, or the interval that a forgotten item resumes at" {
+  item = Item { ..on_step(each(0, 1), "2027-03-01 09:00", 10), ease: 230 }
+  after = reviewed(item, each(Grade.all), "2027-03-01 09:00", Settings { step_minutes: [1, 5, 10] })
+  expect after.stage is :learning(Learning { interval: 10, .. }) and after.ease == 230
+}
+
 test "ease stays between 130% and 300%" {
   item = due_on("2027-03-01", 10)
   expect reviewed(Item { ..item, ease: 135 }, :failed, "2027-03-01 09:00").ease == 130

@@ -156,6 +156,7 @@ pub fn Deck.review(edit self, id: Str, grade: Grade, moment: Moment) -> Moment f
   }
 
   claim every other: Text { other == id or @items.get(other) == (old @items).get(other) }
+  claim if succeeds { (old self).schedules(id, grade, @now_at(moment), @items[id]) }
   claim if succeeds { @log(@now_at(moment).date()).holds(id, (old @items)[id]) }
 
   // A review uses up nothing but its own place and its own group's turn, on its own day.
@@ -217,6 +218,7 @@ pub fn Deck.forget_logs_before(edit self, date: Date) {
 
 fn Deck.item_after(self, id: Str, grade: Grade, now: Now) -> Item fails Refusal {
   claim succeeds == @accepts(id, now)
+  claim if succeeds { @schedules(id, grade, now, result) }
 
   found = @items.get(id) else fail :unknown_id
   if not found.is_ready(now) { fail :not_due }
@@ -236,6 +238,14 @@ spec fn Deck.accepts(self, id: Str, now: Now) -> Bool {
   @items.get(id) is some(found)
     and found.is_ready(now)
     and @log(now.date()).allows(id, found, @items, @settings)
+}
+
+// Whether a review may leave the item like this, given how busy the deck's days are, and which of
+// them have the item's siblings.
+spec fn Deck.schedules(self, id: Str, grade: Grade, now: Now, after: Item) -> Bool {
+  was = @items.get(id) else return false
+  forecast = Forecast.of(@items, was.group, now.day)
+  Scheduler { now, settings: @settings, forecast }.is_right(was, grade, after)
 }
 
 internal spec fn Deck.has_log_after(self, date: Date) -> Bool {
