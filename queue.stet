@@ -81,6 +81,8 @@ internal fn build(items: Map<Text, Item>, log: DayLog, now: Now, settings: Setti
 }
 
 fn next_step(items: Map<Text, Item>, now: Now, settings: Settings) -> Moment? {
+  claim is_next_step(result, items, now, settings)
+
   tomorrow = settings.start_of(now.day + 1)
   items
     .filter_map((_, item) => match item.stage {
@@ -101,6 +103,7 @@ internal spec fn is_right(
   is_in_order(queue.ready, items, now)
     and is_in_order(queue.postponed, items, now)
     and lists_each_once(queue.ready, queue.postponed)
+    and is_next_step(queue.next_step, items, now, settings)
     and (every id in queue.postponed { items[id].is_ready(now) and items[id].stage is not :new })
     and (every id in queue.ready {
       items[id].is_ready(now) and log.allows(id, items[id], items, settings)
@@ -116,6 +119,20 @@ internal spec fn is_right(
       if item.is_ready(now) {
         queue.ready.has(id) or has_to_wait(id, queue.ready, items, log, now, settings)
       }
+    }
+}
+
+// It's the earliest time later today at which a learning step comes due, if there is one.
+spec fn is_next_step(next: Moment?, items: Map<Text, Item>, now: Now, settings: Settings) -> Bool {
+  tomorrow = settings.start_of(now.day + 1)
+  (every _, item in items {
+    if item.stage is :learning(step) and now.moment < step.due < tomorrow {
+      next is some(time) and time <= step.due
+    }
+  })
+    and if next is some(time) {
+      now.moment < time < tomorrow
+        and any _, item in items { item.stage is :learning(step) and step.due == time }
     }
 }
 
