@@ -3,12 +3,15 @@
 
 import json
 import random
-import spacing { Deck, Grade, Item, Settings }
+import spacing { DayLog, Deck, Grade, Item, Refusal, Settings }
+import time { Date }
 
 const ids: List<Text> = ["a", "b", "c", "d", "e", "f", "g", "h"]
 
 data Entry { day: Int, id: Text, was: Item }
-data Diary { entries: List<Entry> = [] }
+
+// The diary keeps its own settings and items, so that it notices a call that changes too much.
+data Diary { settings: Settings, items: List<(Text, Item)> = [], entries: List<Entry> = [] }
 
 fn day_of(deck: Deck, now: Moment) -> Int {
   local = now + 1m * deck.settings.utc_offset_minutes - 1h * deck.settings.day_start_hour
@@ -17,20 +20,24 @@ fn day_of(deck: Deck, now: Moment) -> Int {
 
 fn is_due(deck: Deck, id: Str, now: Moment) -> Bool { deck.due(id) is some(due) and due <= now }
 
-// Whether one more review would leave a day within the rules.
-fn allows(deck: Deck, today: [Entry], id: Str) -> Bool {
+// Returns the rule that one more review would break, if any.
+fn broken_rule(deck: Deck, today: [Entry], id: Str) -> Refusal? {
   item = deck.items[id]
   if item.stage is :long_term(..) and item.group is not none {
     for entry in today {
       is_sibling = entry.was.group == item.group or deck.items.get(entry.id)?.group == item.group
-      if is_sibling and entry.was.stage is :long_term(..) { return false }
+      if is_sibling and entry.was.stage is :long_term(..) { return :sibling_reviewed }
     }
   }
 
   seen = Set.of(today.map(entry => entry.id))
   started = Set.of(today.filter(entry => entry.was.stage is :new).map(entry => entry.id))
-  (seen.has(id) or seen.size < deck.settings.daily_limit)
-    and (item.stage is not :new or started.has(id) or started.size < deck.settings.new_limit)
+  if not seen.has(id) and seen.size >= deck.settings.daily_limit { return :daily_limit }
+  if item.stage is :new and not started.has(id) and started.size >= deck.settings.new_limit {
+    return :new_limit
+  }
+
+  none
 }
 
 fn is_more_urgent(a: Item, b: Item, day: Int) -> Bool {
@@ -59,7 +66,7 @@ fn Diary.check_queue(self, deck: Deck, now: Moment) {
     }
 
     id = left.remove(best)
-    if allows(deck, today, id) {
+    if broken_rule(deck, today, id) is none {
       today.push(Entry { day, id, was: deck.items[id] })
       ready.push(id)
     } else if is_due(deck, id, now) {
@@ -70,26 +77,88 @@ fn Diary.check_queue(self, deck: Deck, now: Moment) {
   queue = deck.queue(now)
   expect queue.ready == ready
   expect queue.postponed == postponed
+
+  due_times = deck.items.keys().filter_map(id => deck.due(id))
+  expect queue.next_step == due_times.filter(due => due > now and day_of(deck, due) == day).min()
+}
+
+fn Diary.check_state(self, deck: Deck, now: Moment) {
+  expect deck.settings == @settings
+  expect deck.items.map((id, item) => (copy id, copy item)) == @items
+  expect deck.date_at(now).day_number() == day_of(deck, now)
+
+  for day in day_of(deck, now) - 2..=day_of(deck, now) + 2 {
+    var log = DayLog {}
+    for entry in @entries {
+      if entry.day != day { continue }
+      log.reviewed.add(entry.id)
+      if entry.was.stage is :new { log.new.add(entry.id) }
+      if entry.was.stage is :long_term(..) {
+        log.long_term.add(entry.id)
+        if entry.was.group is some(group) { log.groups.add(group) }
+      }
+    }
+
+    expect deck.log(Date.from_day_number(day)) == log
+  }
+}
+
+fn Diary.refusal(self, deck: Deck, id: Str, now: Moment) -> Refusal? {
+  item = deck.items.get(id) else return :unknown_id
+  if item.stage is not :new and not is_due(deck, id, now) { return :not_due }
+  broken_rule(deck, @entries.filter(entry => entry.day == day_of(deck, now)), id)
 }
 
 // Tries a review, which may be of an item that isn't in the queue.
 fn Diary.review(edit self, edit deck: Deck, id: Str, grade: Grade, now: Moment) {
-  day = day_of(deck, now)
-  before = copy deck.items
-  is_allowed = before.get(id) is some(item)
-    and (item.stage is :new or is_due(deck, id, now))
-    and allows(deck, @entries.filter(entry => entry.day == day), id)
-
-  if is_allowed {
-    due_times = Grade.all.map(each_grade => deck.preview(id, each_grade, now))
-    expect now < due_times[0] and due_times.is_sorted()
-    expect deck.review(id, grade, now) == due_times[Int(grade)]
-    @entries.push(Entry { day, id, was: before[id] })
-  } else {
-    expect deck.review(id, grade, now) fails _
+  if @refusal(deck, id, now) is some(reason) {
+    expect deck.preview(id, grade, now) fails reason
+    expect deck.review(id, grade, now) fails reason
+    return
   }
 
-  expect before.all((other, item) => (is_allowed and other == id) or deck.items[other] == item)
+  due_times = Grade.all.map(each_grade => deck.preview(id, each_grade, now))
+  expect now < due_times[0] and due_times.is_sorted()
+  @entries.push(Entry { day: day_of(deck, now), id, was: deck.items[id] })
+  expect deck.review(id, grade, now) == due_times[Int(grade)]
+
+  // The diary has no scheduler, so it takes the new stage and ease from the deck.
+  for edit entry in @items {
+    if entry.0 == id { entry.1 = Item { ..deck.items[id], group: entry.1.group } }
+  }
+}
+
+fn Diary.add(edit self, edit deck: Deck, id: Str, group: Text?) {
+  if deck.items.has(id) {
+    expect deck.add(id, group) fails :duplicate_id
+  } else {
+    deck.add(id, group)
+    @items.push((id, Item { group, stage: :new, ease: 250 }))
+  }
+}
+
+fn Diary.set_group(edit self, edit deck: Deck, id: Str, group: Text?) {
+  if edit @items.first_where(entry => entry.0 == id) is some(entry) {
+    deck.set_group(id, group)
+    entry.1.group = group
+  } else {
+    expect deck.set_group(id, group) fails :unknown_id
+  }
+}
+
+fn Diary.remove(edit self, edit deck: Deck, id: Str) {
+  if deck.items.has(id) {
+    deck.remove([id])
+    @items.retain(entry => entry.0 != id)
+  } else {
+    expect deck.remove([id]) fails :unknown_id
+  }
+}
+
+fn Diary.forget_before(edit self, edit deck: Deck, day: Int) {
+  deck.forget_logs_before(Date.from_day_number(day))
+  newest = @entries.map(entry => entry.day).max()
+  @entries.retain(entry => entry.day >= day or entry.day == newest)
 }
 
 fn some_settings(edit rng: random.Rng) -> Settings {
@@ -117,27 +186,34 @@ fn some_group(edit rng: random.Rng) -> Text? {
 
 // A run has to be long for siblings to reach long-term review, so its steps come from a seed.
 test "a deck agrees with a diary, whatever the user and the clock do" (seed: u64) {
-  var rng = random.new(seed), diary = Diary {}, now = Moment.from_seconds(1_800_000_000)
-  var deck = Deck.new(some_settings(edit rng))
+  var rng = random.new(seed), now = Moment.from_seconds(1_800_000_000)
+  var diary = Diary { settings: some_settings(edit rng) }
+  var deck = Deck.new(diary.settings)
   for _ in 0..300 {
     id = ids[rng.below(ids.size)]
     grade = [Grade.failed, :hard, :easy, :easy, :easy][rng.below(5)]
-    match rng.below(40) {
-      0..=5 => if not deck.items.has(id) { deck.add(id, some_group(edit rng)) }
-      6..=7 => if deck.items.has(id) { deck.set_group(id, some_group(edit rng)) }
-      8 => if deck.items.has(id) { deck.remove([id]) }
-      9 => deck.set_settings(some_settings(edit rng))
+    match rng.below(42) {
+      0..=5 => diary.add(edit deck, id, some_group(edit rng))
+      6..=7 => diary.set_group(edit deck, id, some_group(edit rng))
+      8 => diary.remove(edit deck, id)
+      9 => {
+        diary.settings = some_settings(edit rng)
+        deck.set_settings(diary.settings)
+      }
       10 => deck = json.decode<Deck>(json.encode(deck))
       11 => now -= 1h * rng.below(72)
       12 => now += 24h * rng.below(400)
       13..=16 => now += 1h * rng.below(48)
       17..=21 => now += 1m * rng.below(20)
       22..=26 => diary.review(edit deck, id, grade, now)
+      27 => diary.forget_before(edit deck, day_of(deck, now) + rng.below(7) - 4)
+      28 => now += 1us * rng.below(1_000_000)
       else => if deck.queue(now).ready.first() is some(first) {
         diary.review(edit deck, first, grade, now)
       }
     }
 
+    diary.check_state(deck, now)
     diary.check_queue(deck, now)
   }
 }
