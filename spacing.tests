@@ -1,6 +1,17 @@
 import json
 import ./helpers { at, date, due_on, on_step }
 
+test "the default settings are those in the README" {
+  expect Deck.new().settings == Settings {
+    daily_limit: 200,
+    new_limit: 20,
+    step_minutes: [1, 10],
+    max_interval_days: 36_500,
+    day_start_hour: 0,
+    utc_offset_minutes: 0,
+  }
+}
+
 test "an id can only be added once" {
   var deck = Deck.new()
   deck.add("cat", "animals")
@@ -288,7 +299,46 @@ test "a saved deck remembers the day's reviews" {
   expect loaded.review("new", :easy, at("2027-03-01 09:10")) == at("2027-03-02 00:00")
 }
 
-test "a saved deck with a value out of range is refused" {
+test "a deck that an earlier version saved still means the same" {
+  saved = `{"settings":{"daily_limit":2,"new_limit":1,"step_minutes":[5,60],`
+    + `"max_interval_days":90,"day_start_hour":4,"utc_offset_minutes":-300},"items":{`
+    + `"z":{"group":"cat","stage":{"long_term":{"due":"2027-02-27","interval":10}},"ease":235},`
+    + `"y":{"stage":{"learning":{"step":1,"due":"2027-03-01T15:00:00.000Z","interval":3}},"ease":180},`
+    + `"x":{"stage":"new","ease":250}},"history":{`
+    + `"2027-03-01":{"reviewed":["y","w"],"new":["y"],"long_term":["w"],"groups":["cat"]}}}`
+
+  deck = json.decode<Deck>(saved)
+  expect deck.settings == Settings {
+    daily_limit: 2,
+    new_limit: 1,
+    step_minutes: [5, 60],
+    max_interval_days: 90,
+    day_start_hour: 4,
+    utc_offset_minutes: -300,
+  }
+
+  expect deck.items.values() == [
+    Item { ..due_on("2027-02-27", 10, "cat"), ease: 235 },
+    Item { ..on_step(1, "2027-03-01 15:00", 3), ease: 180 },
+    Item {},
+  ]
+
+  expect deck.queue(at("2027-03-01 15:00"))
+    == Queue { ready: ["y"], postponed: ["z"], next_step: none }
+  expect deck.preview("z", :easy, at("2027-03-01 15:00")) fails :sibling_reviewed
+}
+
+test "any id and group can be saved, on the first and last days too" (id: Text, group: Text?) {
+  (utc_offset_minutes, moment) = each((1080, "0000-12-31 06:00"), (-1080, "9900-01-01 17:59"))
+  var deck = Deck.new(Settings { utc_offset_minutes })
+  deck.add(id, group)
+  _ = deck.review(id, :hard, at(moment) + 1us)
+
+  loaded = json.decode<Deck>(json.encode(deck))
+  expect loaded.items == deck.items and loaded.history == deck.history
+}
+
+test "a saved deck with a value out of range, or without its logs, is refused" {
   saved = json.encode(deck_with_siblings())
   (good, bad) = each(
     (`"interval":10`, `"interval":0`),
@@ -297,6 +347,12 @@ test "a saved deck with a value out of range is refused" {
     (`[1,10]`, `[]`),
     (`"daily_limit":200`, `"daily_limit":-1`),
     ("2027-02-27", "2027-02-30"),
+    (`"max_interval_days":36500`, `"max_interval_days":36501`),
+    (`"day_start_hour":0`, `"day_start_hour":24`),
+    (`"utc_offset_minutes":0`, `"utc_offset_minutes":1081`),
+    (`[1,10]`, `[0,10]`),
+    (`[1,10]`, `[1,1441]`),
+    (`,"history":{}`, ""),
   )
 
   expect json.decode<Deck>(saved.replace(good, bad)) fails json.Error { .. }
