@@ -18,7 +18,6 @@ internal fn most_urgent_first(items: Map<Text, Item>, now: Now) -> List<Text> {
   claim is_in_order(result, items, now) and has_no_repeats(result)
 
   var ids = items.filter_map((id, item) => if item.is_ready(now) { some(copy id) } else { none })
-  prove has_no_repeats(ids)
   ids.sort_by(id => rank(items[id], now))
   prove every j in 0..ids.size {
     every i in 0..j { may_precede(items[ids[i]], items[ids[j]], now) }
