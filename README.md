@@ -85,20 +85,45 @@ about 50 ms and a review about 1.5 ms.
 
 ## What's proved
 
+Grades and due dates:
 - From the same state, a better grade never gives an earlier next review, and `review` schedules
   what `preview` said.
-- A queue never has two siblings in long-term review. Once one has been reviewed, no other is offered
-  or accepted that day, whatever is reviewed in between.
-- No review takes a day past either limit, and a queue offers no more than the day has room for.
-  Every review is logged, and stays logged until you call `forget_logs_before`.
-- Only an item's own review changes its due date.
-- The `ready` list is in the order given above.
-- An item that's due is ready or postponed. It's postponed only if the day is full or its group has
-  had its turn. Whatever is ready can be reviewed.
-- No index is out of range, and no sum overflows.
+- A review gives the step, the ease and the interval described above and in NOTES.md. No interval is
+  nudged further than that allows, or past the maximum.
+- A nudge takes a day with the fewest siblings, and then the fewest reviews. For an easy long-term
+  review, that's proved only against the days from the last one that hard could get.
+- A failed item is due again by the end of the day. A pass makes an interval longer, unless it ends
+  within a nudge of the maximum.
 
-These are only tested: the lengths of steps and intervals, that nudges spread the load, which items
-get the places when there are too few, that new items are offered, ties in the order, `next_step`,
-regrouping or removing a sibling partway through a day, where a day begins in a time zone, and
-saving and loading. The tests include a comparison with a plain model, under random edits and clock
-changes. Ranges are checked at run time, when settings are made and when a deck is loaded.
+Limits and siblings:
+- No review takes a day past either limit, and a queue offers no more than the day has room for.
+- A queue never has two siblings in long-term review. Once one has been reviewed, no other is offered
+  or accepted on that date, whatever is added, regrouped, removed, reviewed or set in between.
+- Both rest on the day's log. A review adds itself to that log, and nothing else. Only
+  `forget_logs_before` removes anything, and only whole days that are before both its date and the
+  newest log. So today's log is safe, unless you pass a later date than `date_at` gives, and the
+  clock or the time zone has also gone back from a later day's review. Then the day starts afresh.
+- `date_at` follows the time zone and the start of the day, and gives the date that the limits use.
+
+The queue:
+- An item that's due is either ready or postponed. Nothing else is postponed, nothing else is ready
+  unless it's new, and no id is listed twice. Whatever is ready can be reviewed.
+- Both lists are in the order given above.
+- An item that's new or due is left out only for want of a place or of its group's turn. The day's
+  places, or that turn, have then gone to earlier reviews or to items that are at least as urgent.
+- `next_step` is the earliest learning step that's still to come today.
+
+Edits:
+- Only an item's own review changes its due date, step, interval or ease. A new time zone or start
+  of day leaves a long-term review on its date, and moves the time at which that date begins.
+- `add`, `set_group`, `remove` and `set_settings` make the change that they're asked for and no
+  other, and `forget_logs_before` changes only logs. A call that's refused changes nothing.
+
+The proofs are about calls that return, on a deck that's in memory. No index can be out of range.
+No sum can overflow, apart from two counts of a day's places, which are checked at run time.
+
+These are only tested: how ties are broken in the queue and between equally light days, which
+`Refusal` a call gives, the default settings, saving and loading, and that a backlog clears. The
+tests include a comparison with a plain model, under random edits, reloads and clock changes. Ranges
+are checked at run time, when settings are made and when a deck is loaded. Nothing checks that a
+loaded deck's logs are the ones that were saved.
