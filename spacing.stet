@@ -122,7 +122,13 @@ pub fn Deck.remove(edit self, ids: [Text]) fails Refusal {
 // Returns when an item's next review is due, which may be in the past. A new item has no due time.
 pub fn Deck.due(self, id: Str) -> Moment? fails Refusal {
   claim succeeds == @items.has(id)
-  claim if succeeds { (result is none) == (@items[id].stage is :new) }
+  claim if succeeds {
+    match @items[id].stage {
+      :new => result is none
+      :learning(learning) => result == learning.due
+      :long_term(long_term) => result == @settings.start_of(long_term.due.day_number())
+    }
+  }
 
   found = @items.get(id) else fail :unknown_id
   found.due(@settings)
