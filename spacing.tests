@@ -277,6 +277,16 @@ test "an item that becomes a sibling partway through the day waits too" {
   expect deck.queue(at("2027-03-01 09:01")).postponed == ["back", "front"]
 }
 
+test "a sibling still waits if their group is renamed, and then the reviewed one leaves it" {
+  var deck = deck_with_siblings()
+  _ = deck.review("back", :easy, at("2027-03-01 09:00"))
+  for id in ["back", "front"] { deck.set_group(id, "feline") }
+  if each(true, false) { deck.remove(["back"]) } else { deck.set_group("back", none) }
+  expect deck.queue(at("2027-03-01 09:01")).postponed == ["front"]
+  expect deck.review("front", :easy, at("2027-03-01 09:01")) fails :sibling_reviewed
+  expect deck.queue(at("2027-03-02 00:00")).ready.has("front")
+}
+
 test "new and learning siblings can share a day with any other" {
   var deck = deck_with_siblings()
   deck.add("sound", "cat")
