@@ -51,6 +51,14 @@ pub type Deck {
   claim every pub method except [forget_logs_before] {
     every date, was in old @history { @history.get(date) is some(log) and log.extends(was) }
   }
+  // Nothing gives a group a second turn on a date, however it came to use its first.
+  claim every pub method except [forget_logs_before] {
+    every date, was in old @history {
+      every group: Text {
+        if was.has_used(group, old @items) { @log(date).has_used(group, @items) }
+      }
+    }
+  }
   // Only a review changes a due date, so an item that's postponed keeps its own.
   claim every pub method except [review] {
     every id, found in @items {

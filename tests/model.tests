@@ -8,7 +8,8 @@ import time { Date }
 
 const ids: List<Text> = ["a", "b", "c", "d", "e", "f", "g", "h"]
 
-data Entry { day: Int, id: Text, was: Item }
+// `left` has the groups that the id has been taken out of since this review.
+data Entry { day: Int, id: Text, was: Item, left: Set<Text> = Set() }
 
 // The diary keeps its own settings and items, so that it notices a call that changes too much.
 data Diary { settings: Settings, items: List<(Text, Item)> = [], entries: List<Entry> = [] }
@@ -23,9 +24,9 @@ fn is_due(deck: Deck, id: Str, now: Moment) -> Bool { deck.due(id) is some(due) 
 // Returns the rule that one more review would break, if any.
 fn broken_rule(deck: Deck, today: [Entry], id: Str) -> Refusal? {
   item = deck.items[id]
-  if item.stage is :long_term(..) and item.group is not none {
+  if item.stage is :long_term(..) and item.group is some(group) {
     for entry in today {
-      is_sibling = entry.was.group == item.group or deck.items.get(entry.id)?.group == item.group
+      is_sibling = entry.left.has(group) or deck.items.get(entry.id)?.group == group
       if is_sibling and entry.was.stage is :long_term(..) { return :sibling_reviewed }
     }
   }
@@ -137,7 +138,15 @@ fn Diary.add(edit self, edit deck: Deck, id: Str, group: Text?) {
   }
 }
 
+fn Diary.leave_group(edit self, deck: Deck, id: Str) {
+  group = deck.items.get(id)?.group else return
+  for edit entry in @entries {
+    if entry.id == id { entry.left.add(group) }
+  }
+}
+
 fn Diary.set_group(edit self, edit deck: Deck, id: Str, group: Text?) {
+  @leave_group(deck, id)
   if edit @items.first_where(entry => entry.0 == id) is some(entry) {
     deck.set_group(id, group)
     entry.1.group = group
@@ -147,6 +156,7 @@ fn Diary.set_group(edit self, edit deck: Deck, id: Str, group: Text?) {
 }
 
 fn Diary.remove(edit self, edit deck: Deck, id: Str) {
+  @leave_group(deck, id)
   if deck.items.has(id) {
     deck.remove([id])
     @items.retain(entry => entry.0 != id)
