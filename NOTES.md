@@ -40,7 +40,8 @@ If I forget a day's log and then set my clock back to that day, it starts afresh
   ties, and new items, go in the order they were added.
 - A new item that doesn't fit in a day isn't listed as postponed, since it has no due date.
 - A long-term review uses up the day for the item's group, even if the item is then removed or
-  moved. If it's moved, it uses up the day for its new group too.
+  moved. It also uses up the day for each group that it's moved to, even if it leaves again. The
+  deck has no clock, so a group that it leaves is added to every log of its long-term reviews.
 - A group has one long-term review a day, so a large group with short intervals falls behind.
 - Removing an item doesn't give its place in the day back. An id that's added again is a new item,
   but counts only once that day.

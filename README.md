@@ -97,8 +97,9 @@ Grades and due dates:
 
 Limits and siblings:
 - No review takes a day past either limit, and a queue offers no more than the day has room for.
-- A queue never has two siblings in long-term review. Once one has been reviewed, no other is offered
-  or accepted on that date, whatever is added, regrouped, removed, reviewed or set in between.
+- A queue never has two siblings in long-term review. Once one has been reviewed, no other long-term
+  review is offered or accepted on that date from its group, or from any that it has been in since,
+  whatever is called in between. An item that's moved out of those groups is no longer held back.
 - Both rest on the day's log. A review adds itself to that log, and nothing else. Only
   `forget_logs_before` removes anything, and only whole days that are before both its date and the
   newest log. So today's log is safe, unless you pass a later date than `date_at` gives, and the
@@ -117,7 +118,8 @@ Edits:
 - Only an item's own review changes its due date, step, interval or ease. A new time zone or start
   of day leaves a long-term review on its date, and moves the time at which that date begins.
 - `add`, `set_group`, `remove` and `set_settings` make the change that they're asked for and no
-  other, and `forget_logs_before` changes only logs. A call that's refused changes nothing.
+  other, except that the logs may note a group whose turn is already used. `forget_logs_before`
+  changes only logs. A call that's refused changes nothing.
 
 The proofs are about calls that return, on a deck that's in memory. No index can be out of range.
 No sum can overflow, apart from two counts of a day's places, which are checked at run time.

@@ -10,7 +10,7 @@ pub data DayLog {
   reviewed: Set<Text> = Set(),
   new: Set<Text> = Set(),
   long_term: Set<Text> = Set(),
-  // The groups that those in long-term review were in at the time.
+  // The groups that those in long-term review were in at the time, and any that they've left since.
   groups: Set<Text> = Set(),
 }
 
@@ -22,6 +22,15 @@ internal fn DayLog.record(edit self, id: Str, item: Item) {
   if item.stage is :new { @new.add(id) }
   if item.stage is :long_term(..) { @long_term.add(id) }
   if item.exclusive_group() is some(group) { @groups.add(group) }
+}
+
+// Notes the groups of the items that had a long-term review, and are about to leave those groups.
+internal fn DayLog.keep_turns(edit self, leaving: Set<Text>, items: Map<Text, Item>) {
+  claim @keeps_turns_of(old self, leaving, items)
+
+  for id in @long_term.intersection(leaving) {
+    if items.get(id)?.group is some(group) { @groups.add(group) }
+  }
 }
 
 // Whether the log has a review of an item that was in this state.
@@ -73,6 +82,23 @@ internal spec fn DayLog.extends(self, earlier: DayLog) -> Bool {
     and (every id in earlier.new { @new.has(id) })
     and (every id in earlier.long_term { @long_term.has(id) })
     and every group in earlier.groups { @groups.has(group) }
+}
+
+// Whether the log has just an earlier one's reviews, and only groups that had used their turns.
+internal spec fn DayLog.adds_no_review(self, earlier: DayLog, items: Map<Text, Item>) -> Bool {
+  identical(self, DayLog { ..earlier, groups: @groups })
+    and every group in @groups { earlier.has_used(group, items) }
+}
+
+internal spec fn DayLog.keeps_turns_of(
+  self,
+  earlier: DayLog,
+  leaving: Set<Text>,
+  items: Map<Text, Item>,
+) -> Bool {
+  @extends(earlier) and @adds_no_review(earlier, items) and every id in @long_term {
+    if leaving.has(id) and items.get(id)?.group is some(group) { @groups.has(group) }
+  }
 }
 
 // What's left of a day. The places are negative if the user has lowered a limit since using it up.

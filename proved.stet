@@ -79,22 +79,28 @@ pub type Call =
   | forget_logs_before(Date)
 
 // Once an item has had a long-term review, no sibling in long-term review is offered or accepted on
-// that date, whatever is called in between, short of forgetting that date's log.
+// that date, whatever is called in between, short of forgetting that date's log. That goes for
+// every group that the item has been in since its review.
 pub fn sibling_is_held(edit deck: Deck, first: Review, between: [Call], last: Review) -> Bool {
   claim result
 
   today = deck.date_at(first.at) catch _ { return true }
-  group = long_term_group(deck, first.id) else return true
+  if deck.items.get(first.id)?.stage is not some(:long_term(_)) { return true }
+  var groups = Set<Text>()
+  if deck.items[first.id].group is some(group) { groups.add(group) }
   _ = deck.review(first.id, first.grade, first.at) catch _ { return true }
   for call in between {
-    invariant deck.log(today).groups.has(group)
+    invariant deck.log(today).long_term.has(first.id)
+    invariant every group in groups { deck.log(today).has_used(group, deck.items) }
 
     if call is :forget_logs_before(date) and date > today { return true }
     make(edit deck, call) catch _ { continue }
+    if deck.items.get(first.id)?.group is some(group) { groups.add(group) }
   }
 
   last_date = deck.date_at(last.at) catch _ { return true }
-  if last_date != today or long_term_group(deck, last.id) != group { return true }
+  last_group = long_term_group(deck, last.id) else return true
+  if last_date != today or not groups.has(last_group) { return true }
   queue = deck.queue(last.at) catch _ { return false }
   if queue.ready.has(last.id) { return false }
   _ = deck.review(last.id, last.grade, last.at) catch _ { return true }
@@ -127,6 +133,14 @@ pub fn day_stays_within_limit(edit deck: Deck, today: Date, calls: [Call], limit
 fn make(edit deck: Deck, call: Call) {
   claim every day: Date {
     (call is :forget_logs_before(date) and date > day) or deck.log(day).extends((old deck).log(day))
+  }
+
+  claim every day: Date {
+    (call is :forget_logs_before(date) and date > day) or every group: Text {
+      if (old deck).log(day).has_used(group, old deck.items) {
+        deck.log(day).has_used(group, deck.items)
+      }
+    }
   }
 
   match call {

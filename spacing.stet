@@ -68,7 +68,15 @@ pub type Deck {
   // Items stay in the deck, in the order in which they were added, until the user removes them.
   claim every pub method except [add, remove] { @items.keys() == (old @items).keys() }
   claim every pub method except [set_settings] { @settings == old @settings }
-  claim every pub method except [review, forget_logs_before] { identical(@history, old @history) }
+  // Only `review` uses up a place or a turn. Other calls may note a turn that's already used.
+  claim every pub method except [review, forget_logs_before] {
+    every date, log in @history {
+      (old @history).get(date) is some(was) and log.adds_no_review(was, old @items)
+    }
+  }
+  claim every pub method except [review, forget_logs_before, set_group, remove] {
+    identical(@history, old @history)
+  }
 
 // A deck is saved with `json.encode`, and read with `json.decode<Deck>`, which checks every range.
 pub Deck is Json { is_saved = true }
@@ -108,8 +116,9 @@ pub fn Deck.set_group(edit self, id: Str, take group: Text?) fails Refusal {
 
   claim every other: Text { other == id or @items.get(other) == (old @items).get(other) }
 
-  edit found = @items.get(id) else fail :unknown_id
-  found.group = group
+  if not @items.has(id) { fail :unknown_id }
+  @keep_turns(Set.of([id]))
+  @items[id].group = group
 }
 
 // Removes the items that have these ids, in one pass over the deck.
@@ -122,8 +131,10 @@ pub fn Deck.remove(edit self, ids: [Text]) fails Refusal {
 
   if not ids.all(id => @items.has(id)) { fail :unknown_id }
 
-  // Unlike `swap_remove`, this keeps the order in which new items will be started.
   removed = Set.of(ids)
+  @keep_turns(removed)
+
+  // Unlike `swap_remove`, this keeps the order in which new items will be started.
   @items.retain((id, _) => not removed.has(id))
 }
 
@@ -228,6 +239,18 @@ pub fn Deck.forget_logs_before(edit self, date: Date) {
 
   newest = @history.keys().max() else return
   @history.retain((day, _) => day >= min(date, newest))
+}
+
+// Has the logs remember the groups that these items are about to leave. The deck has no clock, so
+// any log may be today's.
+fn Deck.keep_turns(edit self, leaving: Set<Text>) {
+  claim identical(self, Deck { ..old self, history: @history })
+  claim every date, _ in @history { (old @history).has(date) }
+  claim every date, was in old @history {
+    @history.get(date) is some(log) and log.keeps_turns_of(was, leaving, @items)
+  }
+
+  for _, edit log in @history { log.keep_turns(leaving, @items) }
 }
 
 fn Deck.item_after(self, id: Str, grade: Grade, now: Now) -> Item fails Refusal {

@@ -97,6 +97,7 @@ fn Diary.check_state(self, deck: Deck, now: Moment) {
       if entry.was.stage is :long_term(..) {
         log.long_term.add(entry.id)
         if entry.was.group is some(group) { log.groups.add(group) }
+        log.groups.add_all(entry.left)
       }
     }
 
