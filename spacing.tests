@@ -85,6 +85,13 @@ test "a review steers away from a sibling's day, even to a busier one" {
   expect deck.review("front", grade, at("2027-03-01 09:00")) == at("2027-03-12 00:00")
 }
 
+test "a pass lengthens an interval that's just under the maximum, however busy that day is" {
+  var deck = Deck.new(Settings { max_interval_days: 30 })
+  deck.items["cat"] = due_on("2027-03-01", 29)
+  for day in ["2027-03-29", "2027-03-30", "2027-03-31"] { deck.items[day] = due_on(day, 30) }
+  expect deck.review("cat", each(:hard, :easy), at("2027-03-01 09:00")) == at("2027-03-31 00:00")
+}
+
 test "an empty deck has an empty queue" {
   expect Deck.new().queue(at("2027-03-01 09:00"))
     == Queue { ready: [], postponed: [], next_step: none }
