@@ -31,12 +31,15 @@ internal fn Scheduler.after_review(self, item: Item, grade: Grade) -> Item {
       and if item.stage is :long_term(was) { next.interval <= was.interval }
   }
 
-  // A pass never sends an item back to the steps, and makes its interval longer unless that has
-  // come within a nudge of the maximum.
+  // A pass never sends an item back to the steps, and makes its interval longer unless that was
+  // already as long as the user allows.
   claim if item.stage is :long_term(was) and grade is not :failed {
     result.stage is :long_term(next)
-      and (next.interval > was.interval
-        or next.interval >= @settings.max_interval_days - slack(@settings.max_interval_days))
+      and if was.interval < @settings.max_interval_days {
+        next.interval > was.interval
+      } else {
+        next.interval >= @settings.max_interval_days - slack(@settings.max_interval_days)
+      }
   }
 
   match item.stage {
