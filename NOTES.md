@@ -32,8 +32,8 @@ If I forget a day's log and then set my clock back to that day, it starts afresh
   within 1.3 to 3. Learning steps don't change it, and failing one doesn't cut the interval again.
 - Before an interval is multiplied, it gains a quarter of the days late if hard, or half if easy.
   Fractions of a day are dropped, and easy aims for at least a day more than hard.
-- A pass makes an interval at least a day longer, until a hard one would take it to the maximum.
-  From there it can be nudged a little short of the maximum.
+- A pass makes an interval at least a day longer, until it reaches the maximum. From there it can be
+  nudged a little short of the maximum.
 - Intervals of one or two days aren't nudged, and longer ones can move by at least a day. Of equally
   light days, the closest wins, and then the earlier. Hard and easy may land on the same day.
 - Learning steps are ordered by due time. Equally overdue reviews go by the shorter interval. Other

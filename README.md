@@ -92,8 +92,8 @@ Grades and due dates:
   nudged further than that allows, or past the maximum.
 - A nudge takes a day with the fewest siblings, and then the fewest reviews. For an easy long-term
   review, that's proved only against the days from the last one that hard could get.
-- A failed item is due again by the end of the day. A pass makes an interval longer, unless it ends
-  within a nudge of the maximum.
+- A failed item is due again by the end of the day. A pass makes an interval longer, unless it has
+  already reached the maximum.
 
 Limits and siblings:
 - No review takes a day past either limit, and a queue offers no more than the day has room for.

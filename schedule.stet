@@ -83,7 +83,7 @@ fn Scheduler.after_interval(self, was: LongTerm, ease: Ease, grade: Grade) -> St
 
   // A nudge doesn't undo an interval's growth, unless it has reached the maximum, where the only
   // way to a lighter day is back.
-  shortest = if hard_target < @settings.max_interval_days { was.interval + 1 } else { 1 }
+  shortest = if was.interval < @settings.max_interval_days { was.interval + 1 } else { 1 }
   hard = @nudged(hard_target, shortest)
 
   match grade {
@@ -167,7 +167,7 @@ spec fn Scheduler.follows_interval(
   longest = @settings.max_interval_days
   match grade {
     :failed => @is_on_step(after, 0, max(was.interval / 4, 1))
-    :hard => @is_nudged_from(after, hard, if hard < longest { was.interval + 1 } else { 1 })
+    :hard => @is_nudged_from(after, hard, if was.interval < longest { was.interval + 1 } else { 1 })
     // Easy can't use a day before the one that hard would get, which may have been nudged too.
     :easy => @is_nudged_from(after, easy, min(hard, longest) + @slack_at(hard))
   }
