@@ -90,8 +90,7 @@ Grades and due dates:
   what `preview` said.
 - A review gives the step, the ease and the interval described above and in NOTES.md. No interval is
   nudged further than that allows, or past the maximum.
-- A nudge takes a day with the fewest siblings, and then the fewest reviews. For an easy long-term
-  review, that's proved only against the days from the last one that hard could get.
+- A nudge takes a day with the fewest siblings, and then the fewest reviews, of those that it may use.
 - A failed item is due again by the end of the day. A pass makes an interval longer, unless it has
   already reached the maximum.
 

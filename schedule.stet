@@ -164,12 +164,12 @@ spec fn Scheduler.follows_interval(
   late = @now.day - was.due.day_number()
   hard = max((was.interval + late / 4) * 120 / 100, was.interval + 1)
   easy = max((was.interval + late / 2) * ease / 100, hard + 1)
-  longest = @settings.max_interval_days
+  shortest = if was.interval < @settings.max_interval_days { was.interval + 1 } else { 1 }
   match grade {
     :failed => @is_on_step(after, 0, max(was.interval / 4, 1))
-    :hard => @is_nudged_from(after, hard, if was.interval < longest { was.interval + 1 } else { 1 })
-    // Easy can't use a day before the one that hard would get, which may have been nudged too.
-    :easy => @is_nudged_from(after, easy, min(hard, longest) + @slack_at(hard))
+    :hard => @is_nudged_from(after, hard, shortest)
+    // Easy can't use a day before hard's, but none of those is lighter than hard's own.
+    :easy => @is_nudged_from(after, easy, shortest)
   }
 }
 
@@ -181,13 +181,14 @@ spec fn Scheduler.is_on_step(self, stage: Stage, step: Int, interval: Int) -> Bo
     and learning.due == min(@now.moment + 1m * minutes, @settings.start_of(@now.day + 1))
 }
 
-// The interval is within the target's slack, and no other that is, from `shortest` to the user's
-// maximum, ends on a lighter day.
+// Of the intervals from `shortest` to the user's maximum that are within the target's slack, this
+// is one that ends on the lightest day.
 spec fn Scheduler.is_nudged_from(self, stage: Stage, target: Int, shortest: Int) -> Bool {
   :long_term(next) = stage else return false
   longest = @settings.max_interval_days
   aim = min(target, longest)
   next.due.day_number() == @now.day + next.interval
+    and next.interval >= shortest
     and aim - @slack_at(target) <= next.interval <= min(aim + @slack_at(target), longest)
     and every other in shortest..longest + 1 {
       if aim - @slack_at(target) <= other <= aim + @slack_at(target) {
