@@ -104,6 +104,7 @@ Limits and siblings:
   newest log. So today's log is safe, unless you pass a later date than `date_at` gives, and the
   clock or the time zone has also gone back from a later day's review. Then the day starts afresh.
 - `date_at` follows the time zone and the start of the day, and gives the date that the limits use.
+  No time in the years 1 to 9899 is refused for being out of range.
 
 The queue:
 - An item that's due is either ready or postponed. Nothing else is postponed, nothing else is ready

@@ -32,6 +32,9 @@ internal fn Item.due(self, settings: Settings) -> Moment? {
 
 // Whether the item is new or has come due.
 internal fn Item.is_ready(self, now: Now) -> Bool {
+  // The queue's claims rest on this function. proved.stet ties its other cases to the due time.
+  claim if @stage is :new { result }
+
   match @stage {
     :new => true
     :learning(learning) => learning.due <= now.moment

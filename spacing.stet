@@ -210,6 +210,7 @@ pub fn Deck.date_at(self, moment: Moment) -> Date fails Refusal {
   spec day = (moment.micros() + minutes_ahead * 60_000_000).floor_div(86_400_000_000)
 
   claim succeeds == (@settings.day_of(moment) is not none)
+  claim succeeds == (-719_162 <= day <= 2_896_372)  // 0001-01-01 to 9899-12-31
   claim if succeeds {
     result.day_number() == day and result == @now_at(moment).date()
   }
