@@ -121,8 +121,8 @@ Edits:
   other, except that the logs may note a group whose turn is already used. `forget_logs_before`
   changes only logs. A call that's refused changes nothing.
 
-The proofs are about calls that return, on a deck that's in memory. No index can be out of range.
-No sum can overflow, apart from two counts of a day's places, which are checked at run time.
+The proofs are about calls that return, on a deck that's in memory. No index can be out of range,
+and no sum can overflow.
 
 These are only tested: how ties are broken in the queue and between equally light days, which
 `Refusal` a call gives, the default settings, saving and loading, and that a backlog clears. The

@@ -134,6 +134,9 @@ internal fn Allowance.refusal(self, id: Str, item: Item) -> Refusal? {
 
 // Sets aside what a review of the item will use.
 internal fn Allowance.reserve(edit self, id: Str, item: Item) {
+  proved require @refusal(id, item) is none
+  claim never panics
+
   if @needs_place(id) { @places -= 1 }
   if @needs_new_place(id, item) { @new_places -= 1 }
   if item.exclusive_group() is some(group) { @used_groups.add(group) }
