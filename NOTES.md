@@ -11,7 +11,15 @@
   yet, and lose their point if they wait behind a backlog, so here they go first.
 - **May a caller forget today's log?** That would reset the day's limits and sibling turns, so here
   `forget_logs_before` always keeps the newest log, whatever date it's given. The deck has no clock,
-  so it can't protect a day that the clock goes back to after a review on a later one.
+  so it can't protect a day that the clock goes back to after a review on a later one. One review
+  under a clock that's years ahead stays the newest log for years, and until then only the caller's
+  date protects today's. The alternative is to save which dates were forgotten and refuse reviews on
+  them, which would cost the user the rest of such a day.
+- **Should a new time zone or start of day be able to open another day at once?** Here it can. If I
+  fill my limit at 01:00 and then move the start of the day to 04:00, it's yesterday, and I get
+  whatever places and sibling turns yesterday didn't use. No date gets more than its own. The
+  alternative is to save each review's time and count the days again, but then daylight saving could
+  move last night's session into today, and leave today with no places.
 
 ## Rules that must always hold
 1. From the same state, a better grade never brings an item back sooner.
@@ -44,11 +52,14 @@ If I forget a day's log and then set my clock back to that day, it starts afresh
   deck has no clock, so a group that it leaves is added to every log of its long-term reviews.
 - A group has one long-term review a day, so a large group with short intervals falls behind.
 - Removing an item doesn't give its place in the day back. An id that's added again is a new item,
-  but counts only once that day.
+  but counts only once that day. If it had a long-term review, it uses up its new group's day too.
 - If a limit is lowered below what the day has had, items that have a place can finish their steps.
 - Each date has its own limits, so a clock that goes back finds that day as it left it. An item that
   was reviewed under a wrong clock keeps the due date that it got, unless it's removed and added.
 - The time zone is a fixed offset, which the caller changes for daylight saving. Lowering the
   maximum interval doesn't move the due dates that are already set.
 - An item on a step that the settings no longer have is treated as on the last one.
+- Any text names a group, even an empty one. Only none means that an item has no siblings.
+- A saved deck has to have its settings, items and logs. Within those, a setting, a log's list or an
+  item's stage, ease or group that's missing takes its default, and an unknown field is ignored.
 - Times outside the years 1 to 9899 are refused, so that every due date fits in the calendar.

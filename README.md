@@ -51,7 +51,8 @@ isn't due, or if it would break a limit or the rule for siblings.
 A day's limits and sibling turns are counted from its log. So take the dates for `log` and
 `forget_logs_before` from `date_at`, as in `deck.forget_logs_before(deck.date_at(now - 24h * 7))`,
 and keep a few days in case the clock or the time zone goes back. A day whose log has been forgotten
-starts afresh if the clock returns to it.
+starts afresh if the clock returns to it. Limits and turns go by date, so settings that move the user
+to another date give them whatever that date has left, even minutes after a full session.
 
 | Setting | Default | Meaning |
 |-|-|-|
@@ -81,7 +82,8 @@ dates, and new items only get the places that are left. An item that's recalled 
 interval for it, which keeps the backlog from coming straight back.
 
 `queue` and `review` each look at the whole deck. With 100,000 items, all overdue, a queue took
-about 50 ms and a review about 1.5 ms.
+about 50 ms and a review about 1.5 ms. `set_group` and `remove` look at every log that's kept. With
+ten years of full days, `set_group` took about 0.3 ms.
 
 ## What's proved
 

@@ -230,6 +230,25 @@ test "forgetting every log doesn't give a sibling a second turn today" {
   expect deck.review("front", :easy, at("2027-03-02 09:01")) fails :sibling_reviewed
 }
 
+// This test and the next show what two of the open questions in NOTES.md allow today.
+test "a day starts afresh if its log is forgotten while the clock is wrongly ahead" {
+  var deck = deck_with_siblings(Settings { daily_limit: 1 })
+  _ = deck.review("back", :easy, at("2027-03-01 09:00"))
+  _ = deck.review("other", :easy, at("2027-04-01 09:00"))
+  deck.forget_logs_before(deck.date_at(at("2027-04-01 09:00") - 24h * 7))
+  expect deck.queue(at("2027-03-01 09:05")).ready == ["front"]
+}
+
+test "settings that move the user to another date give them that date's places and turns" {
+  var deck = deck_with_siblings(Settings { daily_limit: 1 })
+  _ = deck.review("back", :easy, at("2027-03-01 01:00"))
+  deck.set_settings(Settings { daily_limit: 1, day_start_hour: 4 })
+  expect deck.review("front", :easy, at("2027-03-01 01:01")) succeeds
+
+  // The first date is still full when it comes round again.
+  expect deck.review("other", :easy, at("2027-03-01 04:00")) fails :daily_limit
+}
+
 test "forgetting logs, regrouping and new settings leave the items as they were" {
   var deck = Deck.new()
   deck.add("new")
@@ -292,6 +311,14 @@ test "a sibling still waits if their group is renamed, and then the reviewed one
   expect deck.queue(at("2027-03-01 09:01")).postponed == ["front"]
   expect deck.review("front", :easy, at("2027-03-01 09:01")) fails :sibling_reviewed
   expect deck.queue(at("2027-03-02 00:00")).ready.has("front")
+}
+
+test "an id that had a long-term review, and is added again, uses its new group's turn" {
+  var deck = deck_with_siblings()
+  _ = deck.review("other", :easy, at("2027-03-01 09:00"))
+  deck.remove(["other"])
+  deck.add("other", "cat")
+  expect deck.queue(at("2027-03-01 09:01")).postponed == ["back", "front"]
 }
 
 test "new and learning siblings can share a day with any other" {
