@@ -92,7 +92,7 @@ Grades and due dates:
   what `preview` said.
 - A review gives the step, the ease and the interval described above and in NOTES.md. No interval is
   nudged further than that allows, or past the maximum.
-- A nudge takes a day with the fewest siblings, and then the fewest reviews, of those that it may use.
+- A nudge takes a day with the fewest siblings, and then the fewest reviews, of those in its range.
 - A failed item is due again by the end of the day. A pass makes an interval longer, unless it has
   already reached the maximum.
 
@@ -100,13 +100,14 @@ Limits and siblings:
 - No review takes a day past either limit, and a queue offers no more than the day has room for.
 - A queue never has two siblings in long-term review. Once one has been reviewed, no other long-term
   review is offered or accepted on that date from its group, or from any that it has been in since,
-  whatever is called in between. An item that's moved out of those groups is no longer held back.
+  whatever is called in between, short of forgetting that date's log. An item that's moved out of
+  those groups is no longer held back.
 - Both rest on the day's log. A review adds itself to that log, and nothing else. Only
   `forget_logs_before` removes anything, and only whole days that are before both its date and the
   newest log. So today's log is safe, unless you pass a later date than `date_at` gives, and the
   clock or the time zone has also gone back from a later day's review. Then the day starts afresh.
 - `date_at` follows the time zone and the start of the day, and gives the date that the limits use.
-  No time in the years 1 to 9899 is refused for being out of range.
+  It gives one for every time at which the user's date is in the years 1 to 9899.
 
 The queue:
 - An item that's due is either ready or postponed. Nothing else is postponed, nothing else is ready

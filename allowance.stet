@@ -90,6 +90,7 @@ internal spec fn DayLog.adds_no_review(self, earlier: DayLog, items: Map<Text, I
     and every group in @groups { earlier.has_used(group, items) }
 }
 
+// Whether the log is an earlier one, with the turns of the items that are leaving written into it.
 internal spec fn DayLog.keeps_turns_of(
   self,
   earlier: DayLog,
