@@ -1,25 +1,7 @@
 # Notes
 
 ## Open questions about the spec
-- **What does the daily limit count?** Here it counts the different items reviewed in a day, whether
-  they're new, in learning or in long-term review. Repeating a learning step on the same day is
-  free. A second limit says how many of those items may be new.
-- **Is a forgotten item still "in long-term review"?** Here it isn't: it's back in the learning
-  steps until it passes them. What counts is an item's stage when it's shown, so a new or learning
-  item can share a day with a sibling.
-- **Where do learning steps go in "most overdue for their interval"?** They have no interval of days
-  yet, and lose their point if they wait behind a backlog, so here they go first.
-- **May a caller forget today's log?** That would reset the day's limits and sibling turns, so here
-  `forget_logs_before` always keeps the newest log, whatever date it's given. The deck has no clock,
-  so it can't protect a day that the clock goes back to after a review on a later one. One review
-  under a clock that's years ahead stays the newest log for years, and until then only the caller's
-  date protects today's. The alternative is to save which dates were forgotten and refuse reviews on
-  them, which would cost the user the rest of such a day.
-- **Should a new time zone or start of day be able to open another day at once?** Here it can. If I
-  fill my limit at 01:00 and then move the start of the day to 04:00, it's yesterday, and I get
-  whatever places and sibling turns yesterday didn't use. No date gets more than its own. The
-  alternative is to save each review's time and count the days again, but then daylight saving could
-  move last night's session into today, and leave today with no places.
+None.
 
 ## Rules that must always hold
 1. From the same state, a better grade never brings an item back sooner.
@@ -27,12 +9,28 @@
 3. I never get more than my daily limits, however long I've been away.
 4. An item that's postponed keeps its true due date.
 5. The items that are most overdue for their interval come first.
-6. Nothing that's due is dropped: it's in the queue, or it's postponed by rule 2 or 3.
+6. Nothing that's due is dropped: it's in the queue, it's postponed by rule 2 or 3, or it's in the
+   list of items that are set aside.
+7. An item that's set aside is never offered or reviewed, is always in that list, and keeps its
+   schedule until I bring it back.
+8. Nothing is set aside unless I ask, or it passes its last step at or over my lapse limit.
+9. No setting aside or bringing back gets me past a daily limit, or two long-term siblings on one
+   day.
 
-In rules 2 and 3, a day is one of my dates, as `date_at` gives it, and they're counted from its log.
-If I forget a day's log and then set my clock back to that day, it starts afresh.
+In rules 2, 3 and 9, a day is one of my dates, as `date_at` gives it, and they're counted from its
+log. If I forget a day's log and then set my clock back to that day, it starts afresh.
 
 ## Other rules
+- The daily limit counts the different items reviewed in a day, whether they're new, in learning or
+  in long-term review. Repeating a step is free. A second limit says how many of them may be new.
+- A forgotten item is in learning until it passes its steps. What counts is an item's stage when it's
+  shown, so a new or learning item can share a day with a sibling.
+- Learning steps go first in the queue, ahead of the most overdue reviews.
+- `forget_logs_before` always keeps the newest log, whatever date it's given. A review under a clock
+  that's years ahead stays the newest for years, and until then only the caller's date protects
+  today's log.
+- A new time zone or start of day may open another date at once, with whatever places and sibling
+  turns that date has left. No date gets more than its own.
 - A learning step ends with the day at the latest, so a 10-minute step at 23:55 is due at midnight.
 - A long-term review is due from the start of its day. Nothing can be reviewed early.
 - Any item that the rules allow can be reviewed, even if the queue gave its place to another.
@@ -61,5 +59,28 @@ If I forget a day's log and then set my clock back to that day, it starts afresh
 - An item on a step that the settings no longer have is treated as on the last one.
 - Any text names a group, even an empty one. Only none means that an item has no siblings.
 - A saved deck has to have its settings, items and logs. Within those, a setting, a log's list or an
-  item's stage, ease or group that's missing takes its default, and an unknown field is ignored.
+  item's field that's missing takes its default, and an unknown field is ignored. So a deck from
+  before there were lapses opens with none, with nothing set aside and with the lapse limit off.
 - Times outside the years 1 to 9899 are refused, so that every due date fits in the calendar.
+
+Setting aside:
+- Items are set aside and brought back by the list, at any stage. An unknown id refuses the whole
+  call, a repeated one is fine, and an item that's already as asked is left exactly as it is.
+- An item that's set aside gives no next step, takes no place, holds no sibling back and is ignored
+  by nudges. It can still be regrouped or removed. Once back, it's as overdue as it really is.
+- A place or a turn that it has used stays used. So if it has had a long-term review today, it still
+  uses up the day for a group that it's moved to.
+- Its review or preview is refused as set aside, even if it also isn't due or doesn't fit. Only a
+  time that's off the calendar is reported ahead of that.
+- The list has the most lapses first, and ties in the order of adding.
+
+Lapses:
+- Failing a long-term review adds a lapse, and failing a step doesn't. Three long-term passes in a
+  row, hard or easy, put the count back to zero. Only a lapse breaks the row: time spent set aside
+  doesn't.
+- The lapse limit is a whole number from 1 up, or off, which is the default. Lapses are counted
+  either way, and changing the limit sets nothing aside and brings nothing back.
+- An item that passes its last step at or over the limit gets its usual interval and due date, and is
+  then set aside as stubborn. `review` and `preview` return that due date. An item that's over the
+  limit in long-term review carries on until it's next forgotten and relearned.
+- Bringing back a stubborn item puts its count to zero. One that was set aside by hand keeps it.

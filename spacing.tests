@@ -230,7 +230,8 @@ test "forgetting every log doesn't give a sibling a second turn today" {
   expect deck.review("front", :easy, at("2027-03-02 09:01")) fails :sibling_reviewed
 }
 
-// This test and the next show what two of the open questions in NOTES.md allow today.
+// This test and the next show the two ways in which NOTES.md lets a user get a second day's
+// reviews.
 test "a day starts afresh if its log is forgotten while the clock is wrongly ahead" {
   var deck = deck_with_siblings(Settings { daily_limit: 1 })
   _ = deck.review("back", :easy, at("2027-03-01 09:00"))
