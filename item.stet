@@ -17,8 +17,22 @@ pub data Learning { step: Size, due: Moment, interval: Days }
 // `interval` is the number of days from the last review to the due date.
 pub data LongTerm { due: Date, interval: Days }
 
-// Items that have the same group are siblings.
-pub data Item { group: Text? = none, stage: Stage = :new, ease: Ease = 250 }
+// This many long-term passes in a row clear an item's lapses.
+internal const passes_to_clear = 3
+
+pub type Lapses = Int where it >= 0
+pub type Passes = Int where 0 <= it < passes_to_clear
+
+pub data Item {
+  // Items that have the same group are siblings.
+  group: Text? = none,
+  stage: Stage = :new,
+  ease: Ease = 250,
+  // The long-term reviews that it has failed since the count was last cleared, and those that it
+  // has passed since the latest of them.
+  lapses: Lapses = 0,
+  passes_since_lapse: Passes = 0,
+}
 
 // Returns when the item's next review is due, or none if it's new. An item in long-term review is
 // due from the start of its day.

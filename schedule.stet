@@ -3,7 +3,7 @@
 import time { Date }
 import ./config { Days, Now, Settings }
 import ./forecast { Forecast, slack }
-import ./item { Ease, Item, Learning, LongTerm, Stage, max_ease, min_ease }
+import ./item { Ease, Item, Learning, LongTerm, Stage, max_ease, min_ease, passes_to_clear }
 
 // The grades are listed from worst to best.
 pub table Grade | ease_change: Int {
@@ -49,10 +49,24 @@ internal fn Scheduler.after_review(self, item: Item, grade: Grade) -> Item {
       stage: @after_step(learning.step, learning.interval, grade),
     }
     :long_term(long_term) => Item {
-      ..item,
+      ..with_lapses_counted(item, grade),
       stage: @after_interval(long_term, item.ease, grade),
       ease: (item.ease + grade.ease_change).clamp(min_ease, max_ease),
     }
+  }
+}
+
+// Returns the item with a long-term review counted toward its lapses, or toward clearing them.
+fn with_lapses_counted(item: Item, grade: Grade) -> Item {
+  if grade is :failed {
+    return Item { ..item, lapses: item.lapses + 1, passes_since_lapse: 0 }
+  }
+
+  passes = item.passes_since_lapse + 1
+  if item.lapses > 0 and passes < passes_to_clear {
+    Item { ..item, passes_since_lapse: passes }
+  } else {
+    Item { ..item, lapses: 0, passes_since_lapse: 0 }
   }
 }
 
@@ -120,12 +134,26 @@ fn Scheduler.nudged(self, target: Int, shortest: Days) -> Days {
 internal spec fn Scheduler.is_right(self, item: Item, grade: Grade, after: Item) -> Bool {
   opaque
 
-  after.group == item.group and match item.stage {
+  after.group == item.group and follows_lapses(item, grade, after) and match item.stage {
     :new => after.ease == item.ease and @follows_steps(0, 1, grade, after.stage)
     :learning(was) =>
       after.ease == item.ease and @follows_steps(was.step, was.interval, grade, after.stage)
     :long_term(was) => after.ease == changed_ease(item.ease, grade)
       and @follows_interval(was, item.ease, grade, after.stage)
+  }
+}
+
+// Only long-term reviews count. A failure adds a lapse, and the third pass after it clears them
+// all.
+spec fn follows_lapses(was: Item, grade: Grade, after: Item) -> Bool {
+  if was.stage is not :long_term(..) {
+    after.lapses == was.lapses and after.passes_since_lapse == was.passes_since_lapse
+  } else if grade is :failed {
+    after.lapses == was.lapses + 1 and after.passes_since_lapse == 0
+  } else if was.lapses == 0 or was.passes_since_lapse == 2 {
+    after.lapses == 0 and after.passes_since_lapse == 0
+  } else {
+    after.lapses == was.lapses and after.passes_since_lapse == was.passes_since_lapse + 1
   }
 }
 

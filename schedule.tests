@@ -53,9 +53,9 @@ test "an item that's recalled late gets credit for the delay" {
 
 test "a forgotten item is learned again, and resumes at a quarter of its interval" {
   var item = reviewed(due_on("2027-03-01", 40), :failed, "2027-03-01 09:00")
-  expect item == Item { ..on_step(0, "2027-03-01 09:01", 10), ease: 230 }
+  expect item == Item { ..on_step(0, "2027-03-01 09:01", 10), ease: 230, lapses: 1 }
   item = reviewed(reviewed(item, :easy, "2027-03-01 09:01"), :easy, "2027-03-01 09:11")
-  expect item == Item { ..due_on("2027-03-11", 10), ease: 230 }
+  expect item == Item { ..due_on("2027-03-11", 10), ease: 230, lapses: 1 }
 }
 
 test "no learning step changes the ease, or the interval that a forgotten item resumes at" {

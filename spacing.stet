@@ -26,6 +26,8 @@ pub type Stage = item.Stage
 pub type Learning = item.Learning
 pub type LongTerm = item.LongTerm
 pub type Ease = item.Ease
+pub type Lapses = item.Lapses
+pub type Passes = item.Passes
 pub type Grade = schedule.Grade
 pub type Queue = queue.Queue
 pub type DayLog = allowance.DayLog
@@ -63,6 +65,14 @@ pub type Deck {
   claim every pub method except [review] {
     every id, found in @items {
       if (old @items).get(id) is some(was) { found.stage == was.stage and found.ease == was.ease }
+    }
+  }
+  // Only a review changes an item's lapses, or its progress toward clearing them.
+  claim every pub method except [review] {
+    every id, found in @items {
+      if (old @items).get(id) is some(was) {
+        found.lapses == was.lapses and found.passes_since_lapse == was.passes_since_lapse
+      }
     }
   }
   // Items stay in the deck, in the order in which they were added, until the user removes them.

@@ -388,6 +388,8 @@ test "a saved deck with a value out of range, or without its logs, is refused" {
   (good, bad) = each(
     (`"interval":10`, `"interval":0`),
     (`"ease":250`, `"ease":99`),
+    (`"lapses":0`, `"lapses":-1`),
+    (`"passes_since_lapse":0`, `"passes_since_lapse":3`),
     (`[1,10]`, `[10,1]`),
     (`[1,10]`, `[]`),
     (`"daily_limit":200`, `"daily_limit":-1`),

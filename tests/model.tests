@@ -12,7 +12,23 @@ const ids: List<Text> = ["a", "b", "c", "d", "e", "f", "g", "h"]
 data Entry { day: Int, id: Text, was: Item, left: Set<Text> = Set() }
 
 // The diary keeps its own settings and items, so that it notices a call that changes too much.
-data Diary { settings: Settings, items: List<(Text, Item)> = [], entries: List<Entry> = [] }
+// `recalls` says whether each of an item's long-term reviews was passed, from the first.
+data Diary {
+  settings: Settings,
+  items: List<(Text, Item)> = [],
+  entries: List<Entry> = [],
+  recalls: Map<Text, List<Bool>> = Map(),
+}
+
+// Counts the failures since the last three passes in a row.
+fn Diary.lapses(self, id: Str) -> Int {
+  var recalls = copy @recalls[id], lapses = 0
+  while recalls.last_items(3) != [true, true, true] {
+    if not (recalls.pop() else break) { lapses += 1 }
+  }
+
+  lapses
+}
 
 fn day_of(deck: Deck, now: Moment) -> Int {
   local = now + 1m * deck.settings.utc_offset_minutes - 1h * deck.settings.day_start_hour
@@ -86,6 +102,7 @@ fn Diary.check_queue(self, deck: Deck, now: Moment) {
 fn Diary.check_state(self, deck: Deck, now: Moment) {
   expect deck.settings == @settings
   expect deck.items.map((id, item) => (copy id, copy item)) == @items
+  for id, item in deck.items { expect item.lapses == @lapses(id) }
   expect deck.date_at(now).day_number() == day_of(deck, now)
 
   for day in day_of(deck, now) - 2..=day_of(deck, now) + 2 {
@@ -122,6 +139,7 @@ fn Diary.review(edit self, edit deck: Deck, id: Str, grade: Grade, now: Moment) 
   due_times = Grade.all.map(each_grade => deck.preview(id, each_grade, now))
   expect now < due_times[0] and due_times.is_sorted()
   @entries.push(Entry { day: day_of(deck, now), id, was: deck.items[id] })
+  if deck.items[id].stage is :long_term(..) { @recalls[id].push(grade is not :failed) }
   expect deck.review(id, grade, now) == due_times[Int(grade)]
 
   // The diary has no scheduler, so it takes the new stage and ease from the deck.
@@ -136,6 +154,7 @@ fn Diary.add(edit self, edit deck: Deck, id: Str, group: Text?) {
   } else {
     deck.add(id, group)
     @items.push((id, Item { group, stage: :new, ease: 250 }))
+    @recalls[id] = []
   }
 }
 
