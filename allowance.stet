@@ -133,7 +133,7 @@ internal fn Allowance.refusal(self, id: Str, item: Item) -> Refusal? {
   none
 }
 
-// Sets aside what a review of the item will use.
+// Holds what a review of the item will use.
 internal fn Allowance.reserve(edit self, id: Str, item: Item) {
   proved require @refusal(id, item) is none
   claim never panics

@@ -10,6 +10,7 @@ const max_slack = 7
 internal data Forecast { items: Map<Int, Int> = Map(), siblings: Map<Int, Int> = Map() }
 
 // Counts the long-term reviews that are due on each day after today, and those of one group.
+// Items that are set aside don't count.
 internal fn Forecast.of(items: Map<Text, Item>, group: Text?, today: Day) -> Forecast {
   claim every day: Int {
     if day > today {
@@ -23,7 +24,7 @@ internal fn Forecast.of(items: Map<Text, Item>, group: Text?, today: Day) -> For
   for _, item in items {
     :long_term(long_term) = item.stage else continue
     day = long_term.due.day_number()
-    if day <= today { continue }
+    if day <= today or item.set_aside is not none { continue }
     forecast.items.increment(day)
     if group is not none and item.group == group { forecast.siblings.increment(day) }
   }
@@ -74,7 +75,9 @@ internal spec fn Forecast.is_no_busier(self, day: Int, other: Int) -> Bool {
 }
 
 spec fn falls_on(item: Item, day: Int) -> Bool {
-  item.stage is :long_term(long_term) and long_term.due.day_number() == day
+  item.set_aside is none
+    and item.stage is :long_term(long_term)
+    and long_term.due.day_number() == day
 }
 
 spec fn is_in(item: Item, group: Text?) -> Bool { group is some(name) and item.group == name }

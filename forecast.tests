@@ -37,6 +37,7 @@ test "the forecast counts coming reviews, and items with no group aren't sibling
   items["sibling"] = due_on("1970-01-11", 5, "cat")
   items["stranger"] = due_on("1970-01-11", 5, "dog")
   items["loner"] = due_on("1970-01-12", 5)
+  items["set aside"] = Item { ..due_on("1970-01-11", 5, "cat"), set_aside: :by_hand }
   items["new"] = Item { group: "cat" }
 
   forecast = Forecast.of(items, "cat", date("1970-01-02").day_number())

@@ -23,6 +23,9 @@ internal const passes_to_clear = 3
 pub type Lapses = Int where it >= 0
 pub type Passes = Int where 0 <= it < passes_to_clear
 
+// Why an item is set aside.
+pub type AsideReason = by_hand
+
 pub data Item {
   // Items that have the same group are siblings.
   group: Text? = none,
@@ -32,6 +35,7 @@ pub data Item {
   // has passed since the latest of them.
   lapses: Lapses = 0,
   passes_since_lapse: Passes = 0,
+  set_aside: AsideReason? = none,
 }
 
 // Returns when the item's next review is due, or none if it's new. An item in long-term review is
@@ -44,11 +48,12 @@ internal fn Item.due(self, settings: Settings) -> Moment? {
   }
 }
 
-// Whether the item is new or has come due.
+// Whether the item is new or has come due, and isn't set aside.
 internal fn Item.is_ready(self, now: Now) -> Bool {
   // The queue's claims rest on this function. proved.stet ties its other cases to the due time.
-  claim if @stage is :new { result }
+  claim if @set_aside is not none { not result } else if @stage is :new { result }
 
+  if @set_aside is not none { return false }
   match @stage {
     :new => true
     :learning(learning) => learning.due <= now.moment

@@ -7,8 +7,8 @@ import ./item { Item }
 // in this many. So ranking by these parts is exact.
 const parts_per_interval = 1 << 31
 
-// Returns the ids of the items that are new or due, with the most urgent first. Items that tie stay
-// in the order in which they were added.
+// Returns the ids of the items that are new or due and aren't set aside, with the most urgent
+// first. Items that tie stay in the order in which they were added.
 internal fn most_urgent_first(items: Map<Text, Item>, now: Now) -> List<Text> {
   claim every id in result { items.has(id) and items[id].is_ready(now) }
   claim every id, item in items {

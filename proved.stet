@@ -11,11 +11,14 @@ pub proof fn better_grades_never_come_sooner(deck: Deck, id: Text, now: Moment) 
   }
 }
 
-// An item whose due time has come is either ready or postponed. No other is postponed, or offered
-// unless it's new. This ties the queue's idea of what's due to the time that users are told.
+// An item whose due time has come is either ready or postponed, unless it's set aside. No other is
+// postponed, or offered unless it's new. This ties the queue's idea of what's due to the time that
+// users are told.
 pub proof fn queue_follows_due_times(deck: Deck, id: Text, now: Moment) {
   claim if deck.queue(now) returns queue and deck.due(id) returns due {
     match due {
+      _ if deck.items[id].set_aside is not none =>
+        not queue.ready.has(id) and not queue.postponed.has(id)
       some(time) if time <= now => queue.ready.has(id) != queue.postponed.has(id)
       some(_) => not queue.ready.has(id) and not queue.postponed.has(id)
       none => not queue.postponed.has(id)
@@ -75,6 +78,8 @@ pub type Call =
   | add(Text, Text?)
   | set_group(Text, Text?)
   | remove(List<Text>)
+  | set_aside(List<Text>)
+  | bring_back(List<Text>)
   | set_settings(Settings)
   | forget_logs_before(Date)
 
@@ -148,6 +153,8 @@ fn make(edit deck: Deck, call: Call) {
     :add(id, group) => deck.add(id, group)
     :set_group(id, group) => deck.set_group(id, group)
     :remove(ids) => deck.remove(ids)
+    :set_aside(ids) => deck.set_aside(ids)
+    :bring_back(ids) => deck.bring_back(ids)
     :set_settings(settings) => deck.set_settings(settings)
     :forget_logs_before(date) => deck.forget_logs_before(date)
   }

@@ -86,7 +86,8 @@ fn next_step(items: Map<Text, Item>, now: Now, settings: Settings) -> Moment? {
   tomorrow = settings.start_of(now.day + 1)
   items
     .filter_map((_, item) => match item.stage {
-      :learning(learning) if now.moment < learning.due < tomorrow => some(learning.due)
+      :learning(learning) if item.set_aside is none and now.moment < learning.due < tomorrow =>
+        some(learning.due)
       else => none
     })
     .min()
@@ -126,13 +127,16 @@ internal spec fn is_right(
 spec fn is_next_step(next: Moment?, items: Map<Text, Item>, now: Now, settings: Settings) -> Bool {
   tomorrow = settings.start_of(now.day + 1)
   (every _, item in items {
-    if item.stage is :learning(step) and now.moment < step.due < tomorrow {
+    if item.set_aside is none
+        and item.stage is :learning(step)
+        and now.moment < step.due < tomorrow {
       next is some(time) and time <= step.due
     }
   })
     and if next is some(time) {
-      now.moment < time < tomorrow
-        and any _, item in items { item.stage is :learning(step) and step.due == time }
+      now.moment < time < tomorrow and any _, item in items {
+        item.set_aside is none and item.stage is :learning(step) and step.due == time
+      }
     }
 }
 

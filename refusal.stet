@@ -7,6 +7,7 @@ pub type Refusal =
   | new_limit
   | sibling_reviewed
   | time_out_of_range
+  | set_aside
 
 Refusal is Shown {
   fn text(self) -> Text {
@@ -18,6 +19,7 @@ Refusal is Shown {
       :new_limit => "today's new_limit has been reached"
       :sibling_reviewed => "a sibling of that item has had its review today"
       :time_out_of_range => "the time has to be in the years 1 to 9899"
+      :set_aside => "that item has been set aside"
     }
   }
 }

@@ -134,13 +134,16 @@ fn Scheduler.nudged(self, target: Int, shortest: Days) -> Days {
 internal spec fn Scheduler.is_right(self, item: Item, grade: Grade, after: Item) -> Bool {
   opaque
 
-  after.group == item.group and follows_lapses(item, grade, after) and match item.stage {
-    :new => after.ease == item.ease and @follows_steps(0, 1, grade, after.stage)
-    :learning(was) =>
-      after.ease == item.ease and @follows_steps(was.step, was.interval, grade, after.stage)
-    :long_term(was) => after.ease == changed_ease(item.ease, grade)
-      and @follows_interval(was, item.ease, grade, after.stage)
-  }
+  after.group == item.group
+    and after.set_aside is none
+    and follows_lapses(item, grade, after)
+    and match item.stage {
+      :new => after.ease == item.ease and @follows_steps(0, 1, grade, after.stage)
+      :learning(was) =>
+        after.ease == item.ease and @follows_steps(was.step, was.interval, grade, after.stage)
+      :long_term(was) => after.ease == changed_ease(item.ease, grade)
+        and @follows_interval(was, item.ease, grade, after.stage)
+    }
 }
 
 // Only long-term reviews count. A failure adds a lapse, and the third pass after it clears them

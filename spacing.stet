@@ -28,6 +28,7 @@ pub type LongTerm = item.LongTerm
 pub type Ease = item.Ease
 pub type Lapses = item.Lapses
 pub type Passes = item.Passes
+pub type AsideReason = item.AsideReason
 pub type Grade = schedule.Grade
 pub type Queue = queue.Queue
 pub type DayLog = allowance.DayLog
@@ -148,7 +149,56 @@ pub fn Deck.remove(edit self, ids: [Text]) fails Refusal {
   @items.retain((id, _) => not removed.has(id))
 }
 
+// Stops offering these items until they're brought back. Their schedules stay as they are.
+pub fn Deck.set_aside(edit self, ids: [Text]) fails Refusal {
+  claim succeeds == every id in ids { (old @items).has(id) }
+  claim if fails { identical(self, old self) }
+  claim if succeeds {
+    every id, was in old @items {
+      @items.get(id)
+        == if ids.has(id) and was.set_aside is none {
+          Item { ..was, set_aside: :by_hand }
+        } else {
+          was
+        }
+    }
+  }
+
+  if not ids.all(id => @items.has(id)) { fail :unknown_id }
+  for id in ids {
+    edit found = @items[id]
+    if found.set_aside is none { found.set_aside = :by_hand }
+  }
+}
+
+// Offers these items again, each from its true due date.
+pub fn Deck.bring_back(edit self, ids: [Text]) fails Refusal {
+  claim succeeds == every id in ids { (old @items).has(id) }
+  claim if fails { identical(self, old self) }
+  claim if succeeds {
+    every id, was in old @items {
+      @items.get(id) == if ids.has(id) { Item { ..was, set_aside: none } } else { was }
+    }
+  }
+
+  if not ids.all(id => @items.has(id)) { fail :unknown_id }
+  for id in ids {
+    edit found = @items[id]
+    found.set_aside = none
+  }
+}
+
+// Returns the ids of the items that are set aside, with the most lapses first. Items that tie stay
+// in the order in which they were added.
+pub fn Deck.list_set_aside(self) -> List<Text> {
+  var ids =
+    @items.filter_map((id, found) => if found.set_aside is none { none } else { some(copy id) })
+  ids.sort_by(id => -@items[id].lapses)
+  ids
+}
+
 // Returns when an item's next review is due, which may be in the past. A new item has no due time.
+// One that's set aside still has its own.
 pub fn Deck.due(self, id: Str) -> Moment? fails Refusal {
   claim succeeds == @items.has(id)
   claim if succeeds {
@@ -269,6 +319,7 @@ fn Deck.item_after(self, id: Str, grade: Grade, now: Now) -> Item fails Refusal 
   claim if succeeds { @schedules(id, grade, now, result) }
 
   found = @items.get(id) else fail :unknown_id
+  if found.set_aside is not none { fail :set_aside }
   if not found.is_ready(now) { fail :not_due }
   log = @log(now.date())
   if Allowance.after(log, @items, @settings).refusal(id, found) is some(reason) { fail reason }

@@ -74,7 +74,8 @@ fn is_more_urgent(a: Item, b: Item, day: Int) -> Bool {
 fn Diary.check_queue(self, deck: Deck, now: Moment) {
   day = day_of(deck, now)
   var today = @entries.filter(entry => entry.day == day)
-  var left = deck.items.keys().filter(id => deck.items[id].stage is :new or is_due(deck, id, now))
+  in_use = deck.items.keys().filter(id => deck.items[id].set_aside is none)
+  var left = in_use.filter(id => deck.items[id].stage is :new or is_due(deck, id, now))
   var ready = List<Text>(), postponed = List<Text>()
   while not left.is_empty() {
     var best = 0
@@ -95,14 +96,25 @@ fn Diary.check_queue(self, deck: Deck, now: Moment) {
   expect queue.ready == ready
   expect queue.postponed == postponed
 
-  due_times = deck.items.keys().filter_map(id => deck.due(id))
+  due_times = in_use.filter_map(id => deck.due(id))
   expect queue.next_step == due_times.filter(due => due > now and day_of(deck, due) == day).min()
+}
+
+fn Diary.list_set_aside(self) -> List<Text> {
+  aside = @items.filter(entry => entry.1.set_aside is not none).map(entry => entry.0)
+  var listed = List<Text>()
+  for lapses in reverse 0..=(aside.map(id => @lapses(id)).max() else 0) {
+    listed += aside.filter(id => @lapses(id) == lapses)
+  }
+
+  listed
 }
 
 fn Diary.check_state(self, deck: Deck, now: Moment) {
   expect deck.settings == @settings
   expect deck.items.map((id, item) => (copy id, copy item)) == @items
   for id, item in deck.items { expect item.lapses == @lapses(id) }
+  expect deck.list_set_aside() == @list_set_aside()
   expect deck.date_at(now).day_number() == day_of(deck, now)
 
   for day in day_of(deck, now) - 2..=day_of(deck, now) + 2 {
@@ -124,6 +136,7 @@ fn Diary.check_state(self, deck: Deck, now: Moment) {
 
 fn Diary.refusal(self, deck: Deck, id: Str, now: Moment) -> Refusal? {
   item = deck.items.get(id) else return :unknown_id
+  if item.set_aside is not none { return :set_aside }
   if item.stage is not :new and not is_due(deck, id, now) { return :not_due }
   broken_rule(deck, @entries.filter(entry => entry.day == day_of(deck, now)), id)
 }
@@ -144,7 +157,9 @@ fn Diary.review(edit self, edit deck: Deck, id: Str, grade: Grade, now: Moment) 
 
   // The diary has no scheduler, so it takes the new stage and ease from the deck.
   for edit entry in @items {
-    if entry.0 == id { entry.1 = Item { ..deck.items[id], group: entry.1.group } }
+    if entry.0 == id {
+      entry.1 = Item { ..deck.items[id], group: entry.1.group, set_aside: none }
+    }
   }
 }
 
@@ -185,6 +200,31 @@ fn Diary.remove(edit self, edit deck: Deck, id: Str) {
   }
 }
 
+fn Diary.set_aside(edit self, edit deck: Deck, chosen: [Text]) {
+  if chosen.any(id => not deck.items.has(id)) {
+    expect deck.set_aside(chosen) fails :unknown_id
+    return
+  }
+
+  deck.set_aside(chosen)
+  for edit entry in @items {
+    if chosen.has(entry.0) and entry.1.set_aside is none { entry.1.set_aside = :by_hand }
+  }
+}
+
+fn Diary.bring_back(edit self, edit deck: Deck, chosen: [Text]) {
+  if chosen.any(id => not deck.items.has(id)) {
+    expect deck.bring_back(chosen) fails :unknown_id
+    return
+  }
+
+  deck.bring_back(chosen)
+  for edit entry in @items {
+    if not chosen.has(entry.0) { continue }
+    entry.1.set_aside = none
+  }
+}
+
 fn Diary.forget_before(edit self, edit deck: Deck, day: Int) {
   deck.forget_logs_before(Date.from_day_number(day))
   newest = @entries.map(entry => entry.day).max()
@@ -206,6 +246,10 @@ fn some_settings(edit rng: random.Rng) -> Settings {
   }
 }
 
+fn some_ids(edit rng: random.Rng, most: Size) -> List<Text> {
+  List.filled_by(rng.below(most + 1), _ => ids[rng.below(ids.size)])
+}
+
 fn some_group(edit rng: random.Rng) -> Text? {
   match rng.below(3) {
     0 => none
@@ -219,10 +263,10 @@ test "a deck agrees with a diary, whatever the user and the clock do" (seed: u64
   var rng = random.new(seed), now = Moment.from_seconds(1_800_000_000)
   var diary = Diary { settings: some_settings(edit rng) }
   var deck = Deck.new(diary.settings)
-  for _ in 0..300 {
+  for _ in 0..330 {
     id = ids[rng.below(ids.size)]
     grade = [Grade.failed, :hard, :easy, :easy, :easy][rng.below(5)]
-    match rng.below(42) {
+    match rng.below(46) {
       0..=5 => diary.add(edit deck, id, some_group(edit rng))
       6..=7 => diary.set_group(edit deck, id, some_group(edit rng))
       8 => diary.remove(edit deck, id)
@@ -238,6 +282,8 @@ test "a deck agrees with a diary, whatever the user and the clock do" (seed: u64
       22..=26 => diary.review(edit deck, id, grade, now)
       27 => diary.forget_before(edit deck, day_of(deck, now) + rng.below(7) - 4)
       28 => now += 1us * rng.below(1_000_000)
+      29 => diary.set_aside(edit deck, some_ids(edit rng, 3))
+      30..=32 => diary.bring_back(edit deck, some_ids(edit rng, 4))
       else => if deck.queue(now).ready.first() is some(first) {
         diary.review(edit deck, first, grade, now)
       }
