@@ -12,6 +12,7 @@ pub type Days = Int where 1 <= it <= longest_interval
 pub type Minutes = Int where 1 <= it <= 24 * 60
 pub type Hour = Int where 0 <= it <= 23
 pub type UtcOffset = Int where -18 * 60 <= it <= 18 * 60
+pub type LapseLimit = Int where it >= 1
 
 // If a step could be shorter than the one before, a better grade could bring an item back sooner.
 pub type Steps = List<Minutes> where not it.is_empty() and it.is_sorted()
@@ -25,6 +26,8 @@ pub data Settings {
   // A day begins at this hour of local time, which is this many minutes ahead of UTC.
   day_start_hour: Hour = 0,
   utc_offset_minutes: UtcOffset = 0,
+  // An item that passes its last step with this many lapses or more is set aside. None is off.
+  lapse_limit: LapseLimit? = none,
 }
 
 // A day on which reviews can take place, counted from 1970-01-01.

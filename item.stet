@@ -24,7 +24,7 @@ pub type Lapses = Int where it >= 0
 pub type Passes = Int where 0 <= it < passes_to_clear
 
 // Why an item is set aside.
-pub type AsideReason = by_hand
+pub type AsideReason = by_hand | stubborn
 
 pub data Item {
   // Items that have the same group are siblings.

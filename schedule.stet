@@ -43,16 +43,24 @@ internal fn Scheduler.after_review(self, item: Item, grade: Grade) -> Item {
   }
 
   match item.stage {
-    :new => Item { ..item, stage: @after_step(0, 1, grade) }
-    :learning(learning) => Item {
-      ..item,
-      stage: @after_step(learning.step, learning.interval, grade),
-    }
+    :new => @moved_from_step(item, @after_step(0, 1, grade))
+    :learning(learning) =>
+      @moved_from_step(item, @after_step(learning.step, learning.interval, grade))
     :long_term(long_term) => Item {
       ..with_lapses_counted(item, grade),
       stage: @after_interval(long_term, item.ease, grade),
       ease: (item.ease + grade.ease_change).clamp(min_ease, max_ease),
     }
+  }
+}
+
+// Returns the item at the stage that a step led to. One that has reached the lapse limit is set
+// aside only as it leaves the steps, so that it has been relearned first.
+fn Scheduler.moved_from_step(self, item: Item, stage: Stage) -> Item {
+  if stage is :long_term(..) and @settings.lapse_limit is some(limit) and item.lapses >= limit {
+    Item { ..item, stage, set_aside: :stubborn }
+  } else {
+    Item { ..item, stage }
   }
 }
 
@@ -135,7 +143,7 @@ internal spec fn Scheduler.is_right(self, item: Item, grade: Grade, after: Item)
   opaque
 
   after.group == item.group
-    and after.set_aside is none
+    and after.set_aside == if @is_stubborn(item, grade) { some(:stubborn) } else { none }
     and follows_lapses(item, grade, after)
     and match item.stage {
       :new => after.ease == item.ease and @follows_steps(0, 1, grade, after.stage)
@@ -157,6 +165,17 @@ spec fn follows_lapses(was: Item, grade: Grade, after: Item) -> Bool {
     after.lapses == 0 and after.passes_since_lapse == 0
   } else {
     after.lapses == was.lapses and after.passes_since_lapse == was.passes_since_lapse + 1
+  }
+}
+
+// Whether this grade passes the item's last step with its lapses at or over the user's limit.
+spec fn Scheduler.is_stubborn(self, item: Item, grade: Grade) -> Bool {
+  limit = @settings.lapse_limit else return false
+  steps = @settings.step_minutes.size
+  grade is :easy and item.lapses >= limit and match item.stage {
+    :new => steps == 1
+    :learning(learning) => learning.step + 1 >= steps
+    :long_term(_) => false
   }
 }
 

@@ -21,6 +21,7 @@ pub type Minutes = config.Minutes
 pub type Days = config.Days
 pub type UtcOffset = config.UtcOffset
 pub type Hour = config.Hour
+pub type LapseLimit = config.LapseLimit
 pub type Item = item.Item
 pub type Stage = item.Stage
 pub type Learning = item.Learning
@@ -68,8 +69,9 @@ pub type Deck {
       if (old @items).get(id) is some(was) { found.stage == was.stage and found.ease == was.ease }
     }
   }
-  // Only a review changes an item's lapses, or its progress toward clearing them.
-  claim every pub method except [review] {
+  // Only a review, or bringing an item back, changes its lapses or its progress toward clearing
+  // them.
+  claim every pub method except [review, bring_back] {
     every id, found in @items {
       if (old @items).get(id) is some(was) {
         found.lapses == was.lapses and found.passes_since_lapse == was.passes_since_lapse
@@ -171,19 +173,24 @@ pub fn Deck.set_aside(edit self, ids: [Text]) fails Refusal {
   }
 }
 
-// Offers these items again, each from its true due date.
+// Offers these items again, each from its true due date. A stubborn one starts with no lapses.
 pub fn Deck.bring_back(edit self, ids: [Text]) fails Refusal {
   claim succeeds == every id in ids { (old @items).has(id) }
   claim if fails { identical(self, old self) }
   claim if succeeds {
     every id, was in old @items {
-      @items.get(id) == if ids.has(id) { Item { ..was, set_aside: none } } else { was }
+      @items.get(id) == match was.set_aside {
+        some(:by_hand) if ids.has(id) => Item { ..was, set_aside: none }
+        some(:stubborn) if ids.has(id) => Item { ..was, set_aside: none, lapses: 0 }
+        else => was
+      }
     }
   }
 
   if not ids.all(id => @items.has(id)) { fail :unknown_id }
   for id in ids {
     edit found = @items[id]
+    if found.set_aside is some(:stubborn) { found.lapses = 0 }
     found.set_aside = none
   }
 }
@@ -231,7 +238,8 @@ pub fn Deck.preview(self, id: Str, grade: Grade, moment: Moment) -> Moment fails
   @item_after(id, grade, @now_at(moment)).due(@settings) else panic("a graded item isn't new")
 }
 
-// Records a review, and returns when the item is next due.
+// Records a review, and returns when the item is next due. If that was its last step, and it has
+// reached the lapse limit, it's then set aside as stubborn.
 pub fn Deck.review(edit self, id: Str, grade: Grade, moment: Moment) -> Moment fails Refusal {
   claim succeeds
     == (old @settings.day_of(moment) is some(day) and (old self).accepts(id, Now { moment, day }))

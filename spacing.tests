@@ -9,6 +9,7 @@ test "the default settings are those in the README" {
     max_interval_days: 36_500,
     day_start_hour: 0,
     utc_offset_minutes: 0,
+    lapse_limit: none,
   }
 }
 
@@ -373,6 +374,40 @@ test "a deck that an earlier version saved still means the same" {
   expect deck.preview("z", :easy, at("2027-03-01 15:00")) fails :sibling_reviewed
 }
 
+test "a deck from before there were lapses has none, nothing set aside and no lapse limit" {
+  // That version saved this just after "learning" had failed a long-term review.
+  saved = `{"settings":{"daily_limit":200,"new_limit":20,"step_minutes":[1,10],`
+    + `"max_interval_days":36500,"day_start_hour":0,"utc_offset_minutes":0},"items":{`
+    + `"new":{"stage":"new","ease":250},"learning":{"stage":{"learning":`
+    + `{"step":0,"due":"2027-03-02T09:01:00.000Z","interval":1}},"ease":230},`
+    + `"long-term":{"stage":{"long_term":{"due":"2027-03-02","interval":1}},"ease":250}},"history":{`
+    + `"2027-03-01":{"reviewed":["learning","long-term"],"new":["learning","long-term"],`
+    + `"long_term":[],"groups":[]},`
+    + `"2027-03-02":{"reviewed":["learning"],"new":[],"long_term":["learning"],"groups":[]}}}`
+
+  deck = json.decode<Deck>(saved)
+  expect deck.queue(at("2027-03-02 09:01"))
+    == Queue { ready: ["learning", "long-term", "new"], postponed: [], next_step: none }
+  expect deck.due("new") is none
+  expect deck.due("learning") == at("2027-03-02 09:01")
+  expect deck.due("long-term") == at("2027-03-02 00:00")
+  expect deck.items.all((_, found) => found.lapses == 0)
+  expect deck.list_set_aside().is_empty() and deck.settings.lapse_limit is none
+}
+
+test "lapses, items that are set aside and the lapse limit are saved under these names" {
+  saved = `{"settings":{"lapse_limit":3},"history":{},"items":{`
+    + `"a":{"lapses":2,"passes_since_lapse":1,"set_aside":"by_hand"},`
+    + `"b":{"lapses":4,"set_aside":"stubborn"}}}`
+
+  deck = json.decode<Deck>(saved)
+  expect deck.settings == Settings { lapse_limit: 3 }
+  expect deck.items.values() == [
+    Item { lapses: 2, passes_since_lapse: 1, set_aside: :by_hand },
+    Item { lapses: 4, set_aside: :stubborn },
+  ]
+}
+
 test "any id and group can be saved, on the first and last days too" (id: Text, group: Text?) {
   (utc_offset_minutes, moment) = each((1080, "0000-12-31 06:00"), (-1080, "9900-01-01 17:59"))
   var deck = Deck.new(Settings { utc_offset_minutes })
@@ -397,6 +432,8 @@ test "a saved deck with a value out of range, or without its logs, is refused" {
     (`"max_interval_days":36500`, `"max_interval_days":36501`),
     (`"day_start_hour":0`, `"day_start_hour":24`),
     (`"utc_offset_minutes":0`, `"utc_offset_minutes":1081`),
+    (`"utc_offset_minutes":0`, `"utc_offset_minutes":0,"lapse_limit":0`),
+    (`"ease":250`, `"ease":250,"set_aside":"lost"`),
     (`[1,10]`, `[0,10]`),
     (`[1,10]`, `[1,1441]`),
     (`,"history":{}`, ""),

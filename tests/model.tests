@@ -3,7 +3,7 @@
 
 import json
 import random
-import spacing { DayLog, Deck, Grade, Item, Refusal, Settings }
+import spacing { AsideReason, DayLog, Deck, Grade, Item, LapseLimit, Refusal, Settings }
 import time { Date }
 
 const ids: List<Text> = ["a", "b", "c", "d", "e", "f", "g", "h"]
@@ -153,12 +153,17 @@ fn Diary.review(edit self, edit deck: Deck, id: Str, grade: Grade, now: Moment) 
   expect now < due_times[0] and due_times.is_sorted()
   @entries.push(Entry { day: day_of(deck, now), id, was: deck.items[id] })
   if deck.items[id].stage is :long_term(..) { @recalls[id].push(grade is not :failed) }
+  was_on_step = deck.items[id].stage is not :long_term(..)
   expect deck.review(id, grade, now) == due_times[Int(grade)]
+
+  has_left_steps = was_on_step and deck.items[id].stage is :long_term(..)
+  is_stubborn = has_left_steps and @settings.lapse_limit is some(limit) and @lapses(id) >= limit
+  set_aside: AsideReason? = if is_stubborn { :stubborn } else { none }
 
   // The diary has no scheduler, so it takes the new stage and ease from the deck.
   for edit entry in @items {
     if entry.0 == id {
-      entry.1 = Item { ..deck.items[id], group: entry.1.group, set_aside: none }
+      entry.1 = Item { ..deck.items[id], group: entry.1.group, set_aside }
     }
   }
 }
@@ -221,6 +226,11 @@ fn Diary.bring_back(edit self, edit deck: Deck, chosen: [Text]) {
   deck.bring_back(chosen)
   for edit entry in @items {
     if not chosen.has(entry.0) { continue }
+    if entry.1.set_aside is some(:stubborn) {
+      entry.1.lapses = 0
+      @recalls[entry.0] = []
+    }
+
     entry.1.set_aside = none
   }
 }
@@ -243,6 +253,7 @@ fn some_settings(edit rng: random.Rng) -> Settings {
     max_interval_days: [1, 4, 30, 36_500][rng.below(4)],
     day_start_hour: rng.below(24),
     utc_offset_minutes: rng.below(2161) - 1080,
+    lapse_limit: LapseLimit.of(rng.below(3)),  // It's off if that's 0.
   }
 }
 
