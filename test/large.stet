@@ -13,7 +13,8 @@ fn main() {
   for n in 0..size {
     due = "{2027 + n % 3}-0{1 + n % 7}-{10 + n % 17}"
     stage = `{"long_term":{"due":"` + due + `","interval":` + "{1 + n % 997}" + "}}"
-    items.push(`"item ` + "{n}" + `":{"group":"` + "{n / 2}" + `","stage":` + stage + "}")
+    lapses = `,"lapses":` + "{n % 11}"
+    items.push(`"item ` + "{n}" + `":{"group":"` + "{n / 2}" + `","stage":` + stage + lapses + "}")
   }
 
   var deck = json.decode<Deck>(`{"history":{},"settings":{},"items":{` + items.join(",") + "}}")
@@ -28,6 +29,15 @@ fn main() {
   report("200 reviews", edit started)
   after = deck.queue(now)
   if not after.ready.is_empty() or after.postponed != today.postponed { panic("wrong last queue") }
+  report("queue", edit started)
+
+  deck.set_aside(after.postponed)
+  if deck.list_set_aside().size != size - 200 { panic("wrong list") }
+  report("set aside and list the rest", edit started)
+  if not deck.queue(now).postponed.is_empty() { panic("postponed while set aside") }
+  deck.bring_back(after.postponed)
+  report("queue, and bring them back", edit started)
+  if deck.queue(now) != after { panic("wrong queue once they're back") }
   report("queue", edit started)
 
   saved = json.encode(deck)
