@@ -1,7 +1,7 @@
 // Rules about several calls. This file is only here for its proofs, and users can't import it.
 
 import time { Date }
-import ./spacing { Deck, Grade, Settings }
+import ./spacing { Deck, Grade, Item, Settings }
 
 // From the same state, a better grade never gives an earlier next review, and none gives one that
 // has already come. `Deck.review` claims to schedule just what `preview` says.
@@ -100,7 +100,12 @@ pub fn sibling_is_held(edit deck: Deck, first: Review, between: [Call], last: Re
 
     if call is :forget_logs_before(date) and date > today { return true }
     make(edit deck, call) catch _ { continue }
-    if deck.items.get(first.id)?.group is some(group) { groups.add(group) }
+    prove every group in groups { deck.log(today).has_used(group, deck.items) }
+    prove deck.log(today).long_term.has(first.id)
+    if deck.items.get(first.id)?.group is some(group) {
+      prove deck.log(today).has_used(group, deck.items)
+      groups.add(group)
+    }
   }
 
   last_date = deck.date_at(last.at) catch _ { return true }
@@ -133,6 +138,52 @@ pub fn day_stays_within_limit(edit deck: Deck, today: Date, calls: [Call], limit
   }
 
   accepted.size <= limit
+}
+
+// Whatever is called, short of bringing it back or removing it, an item that's set aside keeps all
+// but its group. It's then still in the list, isn't in the queue, and can't be reviewed.
+pub fn set_aside_item_waits(edit deck: Deck, between: [Call], last: Review) -> Bool {
+  claim result
+
+  was = copy (deck.items.get(last.id) else return true)
+  if was.set_aside is none { return true }
+  for call in between {
+    invariant deck.items.get(last.id) is some(found) and found == Item { ..was, group: found.group }
+
+    if call is :bring_back(ids) | :remove(ids) and ids.has(last.id) { return true }
+    make(edit deck, call) catch _ { continue }
+  }
+
+  found = deck.items.get(last.id) else return false
+  if found != Item { ..was, group: found.group } { return false }
+  if not deck.list_set_aside().has(last.id) { return false }
+  queue = deck.queue(last.at) catch _ { return true }
+  if queue.ready.has(last.id) or queue.postponed.has(last.id) { return false }
+  _ = deck.review(last.id, last.grade, last.at) catch _ { return true }
+  false
+}
+
+// No item goes missing from the queue unasked. One that a call sets aside was either named to
+// `set_aside`, or has just been relearned with as many lapses as a limit that the user has set.
+pub fn nothing_is_set_aside_unasked(edit deck: Deck, call: Call, id: Text) -> Bool {
+  claim result
+
+  was = copy (deck.items.get(id) else Item {})
+  if was.set_aside is not none { return true }
+  make(edit deck, call) catch _ {}
+  found = deck.items.get(id) else return true
+  reason = found.set_aside else return true
+  match call {
+    :set_aside(ids) => ids.has(id) and reason is :by_hand
+    :review(review) => review.id == id
+      and review.grade is :easy
+      and reason is :stubborn
+      and was.stage is not :long_term(..)
+      and found.stage is :long_term(..)
+      and deck.settings.lapse_limit is some(limit)
+      and was.lapses >= limit
+    else => false
+  }
 }
 
 fn make(edit deck: Deck, call: Call) {

@@ -67,7 +67,8 @@ fn Scheduler.moved_from_step(self, item: Item, stage: Stage) -> Item {
 // Returns the item with a long-term review counted toward its lapses, or toward clearing them.
 fn with_lapses_counted(item: Item, grade: Grade) -> Item {
   if grade is :failed {
-    return Item { ..item, lapses: item.lapses + 1, passes_since_lapse: 0 }
+    lapses = item.lapses.checked_add(1) else panic("no item is reviewed 2^63 times")
+    return Item { ..item, lapses, passes_since_lapse: 0 }
   }
 
   passes = item.passes_since_lapse + 1

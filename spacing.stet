@@ -78,6 +78,20 @@ pub type Deck {
       }
     }
   }
+  // Until it's brought back, nothing about an item that's set aside changes but its group.
+  claim every pub method except [bring_back] {
+    every id, found in @items {
+      if (old @items).get(id) is some(was) and was.set_aside is not none {
+        found == Item { ..was, group: found.group }
+      }
+    }
+  }
+  // No other call sets an item aside, or adds one that is. proved.stet says when a review does.
+  claim every pub method except [set_aside, review] {
+    every id, found in @items {
+      found.set_aside is none or (old @items).get(id)?.set_aside == found.set_aside
+    }
+  }
   // Items stay in the deck, in the order in which they were added, until the user removes them.
   claim every pub method except [add, remove] { @items.keys() == (old @items).keys() }
   claim every pub method except [set_settings] { @settings == old @settings }
@@ -198,8 +212,24 @@ pub fn Deck.bring_back(edit self, ids: [Text]) fails Refusal {
 // Returns the ids of the items that are set aside, with the most lapses first. Items that tie stay
 // in the order in which they were added.
 pub fn Deck.list_set_aside(self) -> List<Text> {
-  var ids =
-    @items.filter_map((id, found) => if found.set_aside is none { none } else { some(copy id) })
+  claim every id in result { @items.has(id) and @items[id].set_aside is not none }
+  claim every id, found in @items {
+    if found.set_aside is not none { result.has(id) }
+  }
+
+  claim result.all_distinct(id => id)
+  claim every j in 0..result.size {
+    every i in 0..j { @items[result[i]].lapses >= @items[result[j]].lapses }
+  }
+
+  // Those that tie are in the order of the deck.
+  claim keeps_ties(
+    result,
+    @items.keys().filter(id => @is_set_aside(id)),
+    (a, b) => -@items[a].lapses < -@items[b].lapses,
+  )
+
+  var ids = @items.keys().filter(id => @items[id].set_aside is not none)
   ids.sort_by(id => -@items[id].lapses)
   ids
 }
@@ -234,6 +264,7 @@ pub fn Deck.queue(self, moment: Moment) -> Queue fails Refusal {
 // Returns when the item would next be due if it were given this grade now, as for a button's label.
 pub fn Deck.preview(self, id: Str, grade: Grade, moment: Moment) -> Moment fails Refusal {
   claim succeeds == (@settings.day_of(moment) is some(day) and @accepts(id, Now { moment, day }))
+  claim if @settings.day_of(moment) is not none and @is_set_aside(id) { fails :set_aside }
 
   @item_after(id, grade, @now_at(moment)).due(@settings) else panic("a graded item isn't new")
 }
@@ -243,6 +274,10 @@ pub fn Deck.preview(self, id: Str, grade: Grade, moment: Moment) -> Moment fails
 pub fn Deck.review(edit self, id: Str, grade: Grade, moment: Moment) -> Moment fails Refusal {
   claim succeeds
     == (old @settings.day_of(moment) is some(day) and (old self).accepts(id, Now { moment, day }))
+  claim if old @settings.day_of(moment) is not none and (old self).is_set_aside(id) {
+    fails :set_aside
+  }
+
   claim if fails { identical(self, old self) }
   claim if succeeds {
     result == (old self).preview(id, grade, moment) and @due(id) == result
@@ -324,6 +359,7 @@ fn Deck.keep_turns(edit self, leaving: Set<Text>) {
 
 fn Deck.item_after(self, id: Str, grade: Grade, now: Now) -> Item fails Refusal {
   claim succeeds == @accepts(id, now)
+  claim if @is_set_aside(id) { fails :set_aside }
   claim if succeeds { @schedules(id, grade, now, result) }
 
   found = @items.get(id) else fail :unknown_id
@@ -339,6 +375,10 @@ fn Deck.item_after(self, id: Str, grade: Grade, now: Now) -> Item fails Refusal 
 fn Deck.now_at(self, moment: Moment) -> Now fails Refusal {
   day = @settings.day_of(moment) else fail :time_out_of_range
   Now { moment, day }
+}
+
+spec fn Deck.is_set_aside(self, id: Str) -> Bool {
+  @items.get(id) is some(found) and found.set_aside is not none
 }
 
 spec fn Deck.accepts(self, id: Str, now: Now) -> Bool {
