@@ -40,13 +40,15 @@ demo/main.stet follows a learner through a two-month absence. Build it with
 | `queue(now)` | Returns the ids that are `ready`, those that are due but `postponed`, and the time of today's `next_step`. |
 | `review(id, grade, now)` | Records a review, and returns when the item is next due. |
 | `preview(id, grade, now)` | Returns what `review` would, and changes nothing. |
-| `due(id)`, `items` | An item's true due time, and each item's group, stage and ease. |
+| `set_aside(ids)`, `bring_back(ids)` | Stops offering some items, or offers them again. They keep their schedules. |
+| `list_set_aside()` | Returns the ids that are set aside, with the most lapses first, and ties in the order of adding. |
+| `due(id)`, `items` | An item's true due time, and each item's group, stage, ease, `lapses` and reason for being `set_aside`. |
 | `settings`, `set_settings(settings)` | Reads or changes the settings. |
 | `date_at(now)` | The user's date, by their time zone and start of day. It may not be the UTC date. |
 | `log(date)`, `forget_logs_before(date)` | What was reviewed on a day. Logs are kept until you forget them, and the newest is never forgotten. |
 
 A call that's refused fails with a `Refusal`, and changes nothing. A review is refused if the item
-isn't due, or if it would break a limit or the rule for siblings.
+is set aside or isn't due, or if it would break a limit or the rule for siblings.
 
 A day's limits and sibling turns are counted from its log. So take the dates for `log` and
 `forget_logs_before` from `date_at`, as in `deck.forget_logs_before(deck.date_at(now - 24h * 7))`,
@@ -61,9 +63,44 @@ to another date give them whatever that date has left, even minutes after a full
 | `step_minutes` | `[1, 10]` | The learning steps: at least one, up to 1440 each, none shorter than the one before. |
 | `max_interval_days` | 36,500 | The longest interval, from 1 to 36,500. |
 | `utc_offset_minutes`, `day_start_hour` | 0, 0 | When the user's day begins. |
+| `lapse_limit` | none, which is off | How many lapses make an item stubborn, from 1 up. |
 
 A setting that's out of range is a panic, so check what people type with `Minutes.of`, `Steps.of`,
-`Days.of`, `UtcOffset.of`, `Hour.of` or `Size.of`, which return none for a bad value.
+`Days.of`, `UtcOffset.of`, `Hour.of`, `LapseLimit.of` or `Size.of`, which return none for a bad value.
+
+## Stubborn items
+
+Failing a long-term review adds a lapse, and three long-term passes in a row put the count back to
+zero. If you set a `lapse_limit`, an item that has reached it is first relearned. As it passes its
+last step it gets its usual due date, and is set aside as `:stubborn`. `review` still returns that
+date, so look at the item afterward:
+
+```stet
+import local/spacing { Deck, Grade }
+
+// The deck has settings such as `Settings { lapse_limit: 4 }`.
+fn answer(edit deck: Deck, id: Str, grade: Grade) {
+  due = deck.review(id, grade, Clock.now())
+  if deck.items[id].set_aside is some(:stubborn) {
+    Console.print("{id} is set aside after {deck.items[id].lapses} lapses. Try rewording it.")
+  } else {
+    Console.print("{id} is next due at {due}")
+  }
+}
+
+// The list also has the items that were set aside `:by_hand`, which this leaves where they are.
+fn retry_stubborn_items(edit deck: Deck) {
+  stubborn = deck.list_set_aside().filter(id => deck.items[id].set_aside is some(:stubborn))
+  deck.bring_back(stubborn)
+}
+```
+
+An item that's set aside isn't in the queue, takes no place and holds no sibling back, though a place
+or a turn that it has already used stays used. Once it's back, it's as overdue as it really is. A
+stubborn one comes back with no lapses, and one that was set aside by hand keeps its count.
+
+A deck that was saved before there were lapses opens with none, with nothing set aside and with the
+limit off.
 
 ## How it schedules
 
@@ -74,16 +111,18 @@ A setting that's out of range is a panic, so check what people type with `Minute
 | easy | The next step, or after the last, long-term review, which starts at one day | The interval × the item's ease, which starts at 2.5 |
 
 A due date may be nudged by about a tenth of its interval, and at most a week. It goes to the day
-with the fewest of the item's siblings, and then with the fewest reviews.
+with the fewest of the item's siblings, and then with the fewest reviews. Items that are set aside
+don't count.
 
 The queue has learning steps first, then long-term reviews by days late ÷ interval, and then new
 items. So after an absence, the items most at risk come first, the rest wait with their true due
 dates, and new items only get the places that are left. An item that's recalled late gets a longer
 interval for it, which keeps the backlog from coming straight back.
 
-`queue` and `review` each look at the whole deck. With 100,000 items, all overdue, a queue took
-about 50 ms and a review about 1.5 ms. `set_group` and `remove` look at every log that's kept. With
-ten years of full days, `set_group` took about 0.3 ms.
+`queue`, `review` and `list_set_aside` each look at the whole deck. With 100,000 items, all overdue,
+a queue took about 50 ms, a review about 1.5 ms, and setting them all aside and listing them about
+40 ms. `set_group` and `remove` look at every log that's kept. With ten years of full days,
+`set_group` took about 0.3 ms.
 
 ## What's proved
 
@@ -110,12 +149,27 @@ Limits and siblings:
   It gives one for every time at which the user's date is in the years 1 to 9899.
 
 The queue:
-- An item that's due is either ready or postponed. Nothing else is postponed, nothing else is ready
-  unless it's new, and no id is listed twice. Whatever is ready can be reviewed.
+- An item that's due is either ready, postponed or set aside. Nothing else is postponed, nothing else
+  is ready unless it's new, and no id is listed twice. Whatever is ready can be reviewed.
 - Both lists are in the order given above.
-- An item that's new or due is left out only for want of a place or of its group's turn. The day's
-  places, or that turn, have then gone to earlier reviews or to items that are at least as urgent.
-- `next_step` is the earliest learning step that's still to come today.
+- An item that's new or due, and isn't set aside, is left out only for want of a place or of its
+  group's turn. The day's places, or that turn, have then gone to earlier reviews or to items in the
+  queue that are at least as urgent.
+- `next_step` is the earliest learning step that's still to come today, of an item that isn't set
+  aside.
+
+Setting aside and lapses:
+- An item that's set aside is neither ready nor postponed, can't be reviewed or previewed, and is in
+  `list_set_aside`. Nothing about it changes but its group, until it's brought back or removed.
+- That list has each such item once and no other, with the most lapses first, and ties in the order
+  of adding.
+- An item is set aside just when you ask, or when it passes its last step at or over the lapse limit.
+  It shows which.
+- `set_aside` and `bring_back` change no log, so the limits and sibling turns above hold through
+  them. They change only whether the items that you name are set aside, and clear the lapses of a
+  stubborn one that's brought back. They're refused just when an id is unknown.
+- A failed long-term review adds a lapse, and the third long-term pass in a row clears them. Nothing
+  else changes the count, apart from bringing back a stubborn item.
 
 Edits:
 - Only an item's own review changes its due date, step, interval or ease. A new time zone or start
@@ -125,10 +179,11 @@ Edits:
   changes only logs. A call that's refused changes nothing.
 
 The proofs are about calls that return, on a deck that's in memory. No index can be out of range,
-and no sum can overflow.
+and no sum can overflow, except that the count of lapses is checked at run time: failing an item
+whose saved count has been edited to the largest Int is a panic.
 
 These are only tested: how ties are broken in the queue and between equally light days, which
-`Refusal` a call gives, the default settings, saving and loading, and that a backlog clears. The
-tests include a comparison with a plain model, under random edits, reloads and clock changes. Ranges
-are checked at run time, when settings are made and when a deck is loaded. Nothing checks that a
-loaded deck's logs are the ones that were saved.
+`Refusal` a call gives (other than `:set_aside` for an item that is), the default settings, saving
+and loading, and that a backlog clears. The tests include a comparison with a plain model, under
+random edits, reloads and clock changes. Ranges are checked at run time, when settings are made and
+when a deck is loaded. Nothing checks that a loaded deck's logs are the ones that were saved.
