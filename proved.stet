@@ -199,6 +199,11 @@ fn make(edit deck: Deck, call: Call) {
     }
   }
 
+  claim every day: Date {
+    deck.log(day).reviewed.size
+      <= max(old deck.settings.daily_limit, (old deck).log(day).reviewed.size)
+  }
+
   match call {
     :review(review) => _ = deck.review(review.id, review.grade, review.at)
     :add(id, group) => deck.add(id, group)
