@@ -16,6 +16,9 @@ None.
 8. Nothing is set aside unless I ask, or it passes its last step at or over my lapse limit.
 9. No setting aside or bringing back gets me past a daily limit, or two long-term siblings on one
    day.
+10. No review gives an item a long-term due date on one of my days off.
+11. Changing my days off moves no due date that's already set.
+12. With no days off, every answer is what it was before there was such a setting.
 
 In rules 2, 3 and 9, a day is one of my dates, as `date_at` gives it, and they're counted from its
 log. If I forget a day's log and then set my clock back to that day, it starts afresh.
@@ -60,7 +63,8 @@ log. If I forget a day's log and then set my clock back to that day, it starts a
 - Any text names a group, even an empty one. Only none means that an item has no siblings.
 - A saved deck has to have its settings, items and logs. Within those, a setting, a log's list or an
   item's field that's missing takes its default, and an unknown field is ignored. So a deck from
-  before there were lapses opens with none, with nothing set aside and with the lapse limit off.
+  before there were lapses opens with none, with nothing set aside and with the lapse limit off,
+  and one from before there were days off opens with none of those.
 - Times outside the years 1 to 9899 are refused, so that every due date fits in the calendar.
 
 Setting aside:
@@ -84,3 +88,16 @@ Lapses:
   then set aside as stubborn. `review` and `preview` return that due date. An item that's over the
   limit in long-term review carries on until it's next forgotten and relearned.
 - Bringing back a stubborn item puts its count to zero. One that was set aside by hand keeps it.
+
+Days off:
+- Any days of the week can be off, short of all seven, and none is by default. A weekday is that of
+  my own date, by my time zone and start of day.
+- A nudge passes over my days off, and chooses among the working days in its range as usual. That
+  range still stops at the maximum interval, and still leaves a pass's interval at least a day longer.
+- If the range has no working day, or the interval is too short to be nudged, the item gets the
+  interval that it would with no days off. Only its due date moves, to the last working day before,
+  however busy that is, and even if a sibling is due then. Days late count from the date it's given.
+- A due date never moves to today or earlier, which would bring a pass back sooner than a failure
+  (rule 1). It then goes to the first working day after, even if that's further off than my maximum
+  interval (rule 10). So with weekends off, an item that's learned on Friday is due on Monday.
+- Learning steps aren't moved. On a day off, the queue, the limits and reviews work as on any other.
