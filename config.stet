@@ -17,6 +17,11 @@ pub type LapseLimit = Int where it >= 1
 // If a step could be shorter than the one before, a better grade could bring an item back sooner.
 pub type Steps = List<Minutes> where not it.is_empty() and it.is_sorted()
 
+pub type Weekday = monday | tuesday | wednesday | thursday | friday | saturday | sunday
+
+// Some day has to be left for reviews to fall due on.
+pub type DaysOff = Set<Weekday> where Weekday.all.any(day => not it.has(day))
+
 pub data Settings {
   // The most different items to review in a day, and how many of those may be new.
   daily_limit: Size = 200,
@@ -28,6 +33,8 @@ pub data Settings {
   utc_offset_minutes: UtcOffset = 0,
   // An item that passes its last step with this many lapses or more is set aside. None is off.
   lapse_limit: LapseLimit? = none,
+  // No review gives an item a long-term due date on one of these.
+  days_off: DaysOff = Set(),
 }
 
 // A day on which reviews can take place, counted from 1970-01-01.

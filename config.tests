@@ -26,3 +26,10 @@ test "there has to be a step, and steps can't get shorter" {
   expect Steps.of([]) is none
   expect Steps.of([10, 1]) is none
 }
+
+test "any days can be off, short of all seven" {
+  expect DaysOff.of(Set()) is not none
+  working = each(Weekday.all)
+  expect DaysOff.of(Set.of(Weekday.all.filter(day => day != working))) is not none
+  expect DaysOff.of(Set.of(Weekday.all)) is none
+}

@@ -22,6 +22,8 @@ pub type Days = config.Days
 pub type UtcOffset = config.UtcOffset
 pub type Hour = config.Hour
 pub type LapseLimit = config.LapseLimit
+pub type Weekday = config.Weekday
+pub type DaysOff = config.DaysOff
 pub type Item = item.Item
 pub type Stage = item.Stage
 pub type Learning = item.Learning

@@ -10,6 +10,7 @@ test "the default settings are those in the README" {
     day_start_hour: 0,
     utc_offset_minutes: 0,
     lapse_limit: none,
+    days_off: Set(),
   }
 }
 
