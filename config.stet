@@ -52,6 +52,27 @@ internal fn Settings.start_of(self, day: DayNumber) -> Moment {
   Moment.from_seconds(((day * 24 + @day_start_hour) * 60 - @utc_offset_minutes) * 60)
 }
 
+// Whether one of the user's days is a day off. Day 0 was a Thursday.
+internal fn Settings.is_off(self, day: DayNumber) -> Bool {
+  @days_off.has(Weekday.all[(day + 3).floor_mod(7)])
+}
+
+// Returns the last working day that's after today and no later than the one that's wanted. If
+// there's none, it's the first working day after that.
+internal fn Settings.working_day_for(self, wanted: DayNumber, today: Day) -> DayNumber {
+  require today < wanted <= today + longest_interval
+
+  for day in reverse today + 1..wanted + 1 {
+    if not @is_off(day) { return day }
+  }
+
+  for day in wanted + 1..wanted + 7 {
+    if not @is_off(day) { return day }
+  }
+
+  panic("every week has a working day")
+}
+
 // A moment, and the user's day that it falls in.
 internal data Now { moment: Moment, day: Day }
 

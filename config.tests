@@ -1,3 +1,4 @@
+import time { Date }
 import ./helpers { at, date }
 
 test "a day begins at the chosen hour of local time" {
@@ -32,4 +33,10 @@ test "any days can be off, short of all seven" {
   working = each(Weekday.all)
   expect DaysOff.of(Set.of(Weekday.all.filter(day => day != working))) is not none
   expect DaysOff.of(Set.of(Weekday.all)) is none
+}
+
+test "a day off is that day of every week, before 1970 too" (day: Day) {
+  weekday = each(Weekday.all)
+  expect Settings { days_off: Set.of([weekday]) }.is_off(day)
+    == (Date.from_day_number(day).weekday() == Int(weekday) + 1)
 }

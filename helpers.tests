@@ -19,12 +19,13 @@ pub fn on_step(step: Size, due: Str, interval: Days = 1) -> Item {
 // Reads a time in March 2027, such as `march(2, "09:10")`.
 pub fn march(day: Int, clock: Str = "09:00") -> Moment { at("2027-03-{day.zero_pad(2)} {clock}") }
 
-// Returns a deck whose items have all passed their steps on 2027-03-01, and so are due on the 2nd.
-pub fn learned(ids: [Text], take settings: Settings = Settings {}) -> Deck {
+// Returns a deck whose items have all passed their steps on one day of March 2027, and so are due
+// on the next working day.
+pub fn learned(ids: [Text], take settings: Settings = Settings {}, day: Int = 1) -> Deck {
   var deck = Deck.new(settings)
   for id in ids {
     deck.add(id)
-    for clock in ["09:00", "09:10"] { _ = deck.review(id, :easy, march(1, clock)) }
+    for clock in ["09:00", "09:10"] { _ = deck.review(id, :easy, march(day, clock)) }
   }
 
   deck

@@ -14,7 +14,8 @@ pub type Stage = new | learning(Learning) | long_term(LongTerm)
 // `interval` is the one that the item will get once it has passed the last step.
 pub data Learning { step: Size, due: Moment, interval: Days }
 
-// `interval` is the number of days from the last review to the due date.
+// `interval` is the number of days from the last review to the due date, unless that date was
+// moved to avoid a day off.
 pub data LongTerm { due: Date, interval: Days }
 
 // This many long-term passes in a row clear an item's lapses.

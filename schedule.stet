@@ -126,8 +126,10 @@ fn Scheduler.at_step(self, step: Size, interval: Days) -> Stage {
   :learning(Learning { step, due, interval })
 }
 
+// If the interval ends on a day off, only the due date moves.
 fn Scheduler.in_days(self, interval: Days) -> Stage {
-  :long_term(LongTerm { due: Date.from_day_number(@now.day + interval), interval })
+  due = @settings.working_day_for(@now.day + interval, @now.day)
+  :long_term(LongTerm { due: Date.from_day_number(due), interval })
 }
 
 fn Scheduler.nudged(self, target: Int, shortest: Days) -> Days {

@@ -1,3 +1,4 @@
+import ./config { Weekday }
 import ./helpers { at, due_on, on_step }
 
 fn reviewed(item: Item, grade: Grade, when: Str, settings: Settings = Settings {}) -> Item {
@@ -115,4 +116,37 @@ test "an interval at the maximum is nudged back, and never past it" {
 
 test "a relearned item is nudged too" {
   expect nudged_interval(on_step(1, "1970-01-01 00:00", 10), :easy, [11]) == 11
+}
+
+// Only this day of the week is a working day.
+fn working_on(working: Weekday) -> Settings {
+  Settings { days_off: Set.of(Weekday.all.filter(day => day != working)) }
+}
+
+test "a date that can't be nudged off a day off moves back, or else on, and keeps its interval" {
+  // On Monday the 1st, these aim for the 2nd, the 3rd, the 4th to the 6th, and the 10th to the
+  // 12th.
+  (interval, working, due) = each(
+    (1, Weekday.monday, "2027-03-08"),
+    (1, Weekday.wednesday, "2027-03-03"),
+    (2, Weekday.tuesday, "2027-03-02"),
+    (4, Weekday.tuesday, "2027-03-02"),
+    (4, Weekday.monday, "2027-03-08"),
+    (10, Weekday.saturday, "2027-03-06"),
+  )
+
+  item = on_step(1, "2027-03-01 09:00", interval)
+  expect reviewed(item, :easy, "2027-03-01 09:00", working_on(working)) == due_on(due, interval)
+}
+
+test "a date goes past the maximum interval if no working day comes sooner" {
+  settings = Settings { ..working_on(:friday), max_interval_days: 2 }
+  after = reviewed(due_on("2027-03-01", 2), each(:hard, :easy), "2027-03-01 09:00", settings)
+  expect after.stage == due_on("2027-03-05", 2).stage
+}
+
+test "a learning step isn't moved, even if it ends as a day off begins" {
+  item = on_step(1, "2027-03-01 23:55")
+  expect reviewed(item, :hard, "2027-03-01 23:55", working_on(:monday))
+    == on_step(1, "2027-03-02 00:00")
 }
