@@ -1,6 +1,6 @@
 // Nudges a due date toward a lighter day.
 
-import ./config { Day, Days }
+import ./config { Day, Days, Settings }
 import ./item { Item }
 
 // The furthest that a due date is ever moved, in days.
@@ -32,20 +32,31 @@ internal fn Forecast.of(items: Map<Text, Item>, group: Text?, today: Day) -> For
   forecast
 }
 
-// Returns the interval from `shortest` to `longest` that's within the target's slack and ends on
-// the lightest day. Of days that tie, it takes the closest to the target, and then the earlier.
-internal fn Forecast.nudge(self, today: Day, target: Days, shortest: Days, longest: Days) -> Days {
-  require shortest <= min(target + slack(target), longest) and target <= longest
-  claim shortest <= result <= longest and (result - target).abs() <= slack(target)
-  claim every other in shortest..longest + 1 {
-    if (other - target).abs() <= slack(target) { @is_no_busier(today + result, today + other) }
+// Returns the interval from `shortest` to the user's maximum that's within the target's slack and
+// ends on the lightest working day. Of days that tie, it takes the closest to the target, and then
+// the earlier. If all of them are days off, it chooses as if none were.
+internal fn Forecast.nudge(
+  self,
+  today: Day,
+  target: Days,
+  shortest: Days,
+  settings: Settings,
+) -> Days {
+  require shortest <= min(target + slack(target), settings.max_interval_days)
+  require target <= settings.max_interval_days
+  claim shortest <= result <= settings.max_interval_days
+    and (result - target).abs() <= slack(target)
+  claim every other in shortest..settings.max_interval_days + 1 {
+    if (other - target).abs() <= slack(target) {
+      @is_no_worse(today + result, today + other, settings)
+    }
   }
 
   first = max(target - slack(target), shortest)
   var best = first
-  for interval in first + 1..min(target + slack(target), longest) + 1 {
-    if (@load(today + interval), (interval - target).abs())
-        < (@load(today + best), (best - target).abs()) {
+  for interval in first + 1..min(target + slack(target), settings.max_interval_days) + 1 {
+    if (settings.is_off(today + interval), @load(today + interval), (interval - target).abs())
+        < (settings.is_off(today + best), @load(today + best), (best - target).abs()) {
       best = interval
     }
   }
@@ -67,8 +78,17 @@ internal fn slack(interval: Days) -> Int {
   if interval < 3 { 0 } else { (interval / 10).clamp(1, max_slack) }
 }
 
+// A working day is better than any day off. Of two days of the same kind, the lighter is better.
+internal spec fn Forecast.is_no_worse(self, day: Int, other: Int, settings: Settings) -> Bool {
+  if settings.is_off(day) == settings.is_off(other) {
+    @is_no_busier(day, other)
+  } else {
+    settings.is_off(other)
+  }
+}
+
 // Whether a day has fewer siblings than another, or as many and no more reviews.
-internal spec fn Forecast.is_no_busier(self, day: Int, other: Int) -> Bool {
+spec fn Forecast.is_no_busier(self, day: Int, other: Int) -> Bool {
   more_siblings = (@siblings.get(day) else 0) - (@siblings.get(other) else 0)
   more_items = (@items.get(day) else 0) - (@items.get(other) else 0)
   more_siblings < 0 or (more_siblings == 0 and more_items <= 0)

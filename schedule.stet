@@ -136,8 +136,7 @@ fn Scheduler.nudged(self, target: Int, shortest: Days) -> Days {
   require target > 0 and shortest <= @settings.max_interval_days
   proved require shortest <= target + slack(min(target, @settings.max_interval_days))
 
-  longest = @settings.max_interval_days
-  @forecast.nudge(@now.day, min(target, longest), shortest, longest)
+  @forecast.nudge(@now.day, min(target, @settings.max_interval_days), shortest, @settings)
 }
 
 // All that's claimed of a review. Its numbers are those in README.md and NOTES.md, and are written
@@ -221,7 +220,7 @@ spec fn Scheduler.follows_interval(
   match grade {
     :failed => @is_on_step(after, 0, max(was.interval / 4, 1))
     :hard => @is_nudged_from(after, hard, shortest)
-    // Easy can't use a day before hard's, but none of those is lighter than hard's own.
+    // Easy can't use a day before hard's, but none of those is better than hard's own.
     :easy => @is_nudged_from(after, easy, shortest)
   }
 }
@@ -235,7 +234,7 @@ spec fn Scheduler.is_on_step(self, stage: Stage, step: Int, interval: Int) -> Bo
 }
 
 // Of the intervals from `shortest` to the user's maximum that are within the target's slack, this
-// is one that ends on the lightest day.
+// is one that ends on the lightest working day, or on the lightest day if all are off.
 spec fn Scheduler.is_nudged_from(self, stage: Stage, target: Int, shortest: Int) -> Bool {
   :long_term(next) = stage else return false
   longest = @settings.max_interval_days
@@ -245,7 +244,7 @@ spec fn Scheduler.is_nudged_from(self, stage: Stage, target: Int, shortest: Int)
     and aim - @slack_at(target) <= next.interval <= min(aim + @slack_at(target), longest)
     and every other in shortest..longest + 1 {
       if aim - @slack_at(target) <= other <= aim + @slack_at(target) {
-        @forecast.is_no_busier(@now.day + next.interval, @now.day + other)
+        @forecast.is_no_worse(@now.day + next.interval, @now.day + other, @settings)
       }
     }
 }

@@ -6,6 +6,46 @@ import ../helpers { due_on, learned, march }
 
 fn weekends_off() -> Settings { Settings { days_off: Set.of([:saturday, :sunday]) } }
 
+test "a nudge passes over the weekend, in a deck that has been saved and loaded too" {
+  var deck = learned(["a"], weekends_off(), day: 2)
+  if each(false, true) { deck = json.decode<Deck>(json.encode(deck)) }
+  expect deck.review("a", :easy, march(3)) == march(5, "00:00")
+  expect deck.items["a"].stage == due_on("2027-03-05", 2).stage
+
+  deck = learned(["a"], day: 2)
+  expect deck.review("a", :easy, march(3)) == march(6, "00:00")
+  expect deck.items["a"].stage == due_on("2027-03-06", 3).stage
+}
+
+test "an interval that's too short to be nudged is kept, and its date moves back to Friday" {
+  var deck = learned(["a"], weekends_off(), day: 3)
+  expect deck.preview("a", :easy, march(4)) == march(8, "00:00")
+  expect deck.preview("a", :hard, march(4)) == march(5, "00:00")
+  expect deck.review("a", :hard, march(4)) == march(5, "00:00")
+  expect deck.items["a"].stage == due_on("2027-03-05", 2).stage
+
+  expect deck.queue(march(5)).ready == ["a"]
+  expect deck.review("a", :hard, march(5)) == march(8, "00:00")
+  expect deck.items["a"].stage == due_on("2027-03-08", 3).stage
+}
+
+test "items are spread over the working days, however light a day off is" {
+  var deck = learned(["a", "b", "c"], Settings { days_off: Set.of([:friday]) })
+  expect deck.review("a", :easy, march(2)) == march(4, "00:00")
+  expect deck.review("b", :easy, march(2)) == march(6, "00:00")
+  expect deck.review("c", :easy, march(2)) == march(4, "00:00")
+}
+
+test "if every day in the range is off, the interval is nudged as if none were" {
+  var deck = learned(["a", "b"], day: 2)
+  expect deck.review("a", :easy, march(3)) == march(6, "00:00")
+  deck.set_settings(Settings { days_off: Set.of([:friday, :saturday, :sunday]) })
+
+  // Saturday already has a review, so this would have gone to Friday.
+  expect deck.review("b", :easy, march(3)) == march(4, "00:00")
+  expect deck.items["b"].stage == due_on("2027-03-04", 2).stage
+}
+
 test "an item that's learned on Friday is due on Monday, and is late only from then" {
   var deck = learned(["a"], weekends_off(), day: 5)
   expect deck.items["a"] == due_on("2027-03-08", 1)
