@@ -2,7 +2,7 @@
 // long the calls take. Another size can be given as an argument.
 
 import json
-import spacing { Deck }
+import spacing { Deck, Settings }
 
 fn main() {
   size = Env.args().first()?.to_int() else 100_000
@@ -20,12 +20,16 @@ fn main() {
   var deck = json.decode<Deck>(`{"history":{},"settings":{},"items":{` + items.join(",") + "}}")
   report("make and load", edit started)
 
+  deck.set_settings(Settings { days_off: Set.of([:saturday, :sunday]) })
   now = Moment.from_seconds(2_200_000_000)
   today = deck.queue(now)
   report("queue", edit started)
   if today.ready.size != 200 or today.postponed.size != size - 200 { panic("wrong first queue") }
 
-  for id in today.ready { _ = deck.review(id, :easy, now) }
+  for id in today.ready {
+    if deck.date_at(deck.review(id, :easy, now)).weekday() > 5 { panic("due at a weekend") }
+  }
+
   report("200 reviews", edit started)
   after = deck.queue(now)
   if not after.ready.is_empty() or after.postponed != today.postponed { panic("wrong last queue") }

@@ -1,9 +1,12 @@
 // Runs a deck beside a plain diary of reviews, through the calls that a user has. The diary works
-// out what the queue should be from the rules' words, and uses none of the package's helpers.
+// out the queue and the long-term due dates from the rules' words, and uses none of the package's
+// helpers.
 
 import json
 import random
-import spacing { AsideReason, DayLog, Deck, Grade, Item, LapseLimit, Refusal, Settings }
+import spacing {
+  AsideReason, DayLog, DaysOff, Deck, Grade, Item, LapseLimit, LongTerm, Refusal, Settings, Weekday,
+}
 import time { Date }
 
 const ids: List<Text> = ["a", "b", "c", "d", "e", "f", "g", "h"]
@@ -141,6 +144,54 @@ fn Diary.refusal(self, deck: Deck, id: Str, now: Moment) -> Refusal? {
   broken_rule(deck, @entries.filter(entry => entry.day == day_of(deck, now)), id)
 }
 
+fn is_working(deck: Deck, day: Int) -> Bool {
+  not deck.settings.days_off.has(Weekday.all[Date.from_day_number(day).weekday() - 1])
+}
+
+// Returns how many of an item's siblings are due on a day, and how many items in all.
+fn load(deck: Deck, id: Str, day: Int) -> (Int, Int) {
+  due = deck.items.values().filter(item => {
+    item.set_aside is none and item.stage is :long_term(next) and next.due.day_number() == day
+  })
+
+  (due.count(item => item.group is not none and item.group == deck.items[id].group), due.size)
+}
+
+// Returns the interval that a grade aims for, and the shortest that it may be nudged to.
+fn aim(deck: Deck, id: Str, grade: Grade, today: Int) -> (Int, Int) {
+  match deck.items[id].stage {
+    :new => (1, 1)
+    :learning(was) => (was.interval, 1)
+    :long_term(was) => {
+      late = today - was.due.day_number()
+      hard = max((was.interval + late / 4) * 12 / 10, was.interval + 1)
+      easy = max((was.interval + late / 2) * deck.items[id].ease / 100, hard + 1)
+      shortest = if was.interval < deck.settings.max_interval_days { was.interval + 1 } else { 1 }
+      (if grade is :hard { hard } else { easy }, shortest)
+    }
+  }
+}
+
+// Returns the due date and the interval for a grade that leaves an item in long-term review.
+fn next_review(deck: Deck, id: Str, grade: Grade, today: Int) -> LongTerm {
+  (wanted, shortest) = aim(deck, id, grade, today)
+  target = min(wanted, deck.settings.max_interval_days)
+  slack = if target <= 2 { 0 } else { (target / 10).clamp(1, 7) }
+  choices = List
+    .filled_by(2 * slack + 1, n => target - slack + n)
+    .filter(days => shortest <= days <= deck.settings.max_interval_days)
+    .sorted_by(days => (load(deck, id, today + days), (days - target).abs(), days))
+
+  if choices.first_where(days => is_working(deck, today + days)) is some(interval) {
+    return LongTerm { due: Date.from_day_number(today + interval), interval }
+  }
+
+  var due = today + choices[0]
+  while not is_working(deck, due) { due -= 1 }
+  while due <= today or not is_working(deck, due) { due += 1 }
+  LongTerm { due: Date.from_day_number(due), interval: choices[0] }
+}
+
 // Tries a review, which may be of an item that isn't in the queue.
 fn Diary.review(edit self, edit deck: Deck, id: Str, grade: Grade, now: Moment) {
   if @refusal(deck, id, now) is some(reason) {
@@ -154,13 +205,18 @@ fn Diary.review(edit self, edit deck: Deck, id: Str, grade: Grade, now: Moment) 
   @entries.push(Entry { day: day_of(deck, now), id, was: deck.items[id] })
   if deck.items[id].stage is :long_term(..) { @recalls[id].push(grade is not :failed) }
   was_on_step = deck.items[id].stage is not :long_term(..)
+  expected = next_review(deck, id, grade, day_of(deck, now))
   expect deck.review(id, grade, now) == due_times[Int(grade)]
+  if deck.items[id].stage is :long_term(next) {
+    expect next == expected
+    expect is_working(deck, day_of(deck, due_times[Int(grade)]))
+  }
 
   has_left_steps = was_on_step and deck.items[id].stage is :long_term(..)
   is_stubborn = has_left_steps and @settings.lapse_limit is some(limit) and @lapses(id) >= limit
   set_aside: AsideReason? = if is_stubborn { :stubborn } else { none }
 
-  // The diary has no scheduler, so it takes the new stage and ease from the deck.
+  // The diary doesn't follow the steps or the ease, so it takes those from the deck.
   for edit entry in @items {
     if entry.0 == id {
       entry.1 = Item { ..deck.items[id], group: entry.1.group, set_aside }
@@ -241,6 +297,12 @@ fn Diary.forget_before(edit self, edit deck: Deck, day: Int) {
   @entries.retain(entry => entry.day >= day or entry.day == newest)
 }
 
+// A third of the time there are none. Otherwise it's any set of days that's allowed.
+fn some_days_off(edit rng: random.Rng) -> DaysOff {
+  bits = if rng.below(3) == 0 { 0 } else { rng.below(127) }
+  Set.of(Weekday.all.filter(day => ((bits >> Int(day)) & 1) == 1))
+}
+
 fn some_settings(edit rng: random.Rng) -> Settings {
   Settings {
     daily_limit: rng.below(7),
@@ -254,6 +316,7 @@ fn some_settings(edit rng: random.Rng) -> Settings {
     day_start_hour: rng.below(24),
     utc_offset_minutes: rng.below(2161) - 1080,
     lapse_limit: LapseLimit.of(rng.below(3)),  // It's off if that's 0.
+    days_off: some_days_off(edit rng),
   }
 }
 
@@ -302,5 +365,32 @@ test "a deck agrees with a diary, whatever the user and the clock do" (seed: u64
 
     diary.check_state(deck, now)
     diary.check_queue(deck, now)
+  }
+}
+
+// The diary's few items seldom crowd a nudge's range, so this has many that fall due together.
+test "a crowded deck gets the due dates that the rules give, for any days off" (seed: u64) {
+  var rng = random.new(seed), now = Moment.from_seconds(1_800_000_000)
+  var deck = Deck.new(Settings {
+    new_limit: 30,
+    step_minutes: [1],
+    max_interval_days: [2, 5, 25, 36_500][rng.below(4)],
+  })
+
+  for n in 0..30 {
+    deck.add("{n}", if n < 12 { "group {n / 3}" } else { none })
+  }
+
+  for _ in 0..12 {
+    deck.set_settings(Settings { ..deck.settings, days_off: some_days_off(edit rng) })
+    for id in deck.queue(now).ready {
+      expect Grade.all.map(grade => deck.preview(id, grade, now)).is_sorted()
+      grade = [Grade.failed, :hard, :hard, :easy, :easy][rng.below(5)]
+      expected = next_review(deck, id, grade, day_of(deck, now))
+      _ = deck.review(id, grade, now)
+      if deck.items[id].stage is :long_term(next) { expect next == expected }
+    }
+
+    now += 24h * (1 + rng.below(8))
   }
 }
