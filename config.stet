@@ -20,7 +20,7 @@ pub type Steps = List<Minutes> where not it.is_empty() and it.is_sorted()
 pub type Weekday = monday | tuesday | wednesday | thursday | friday | saturday | sunday
 
 // Some day has to be left for reviews to fall due on.
-pub type DaysOff = Set<Weekday> where Weekday.all.any(day => not it.has(day))
+pub type DaysOff = Set<Weekday> where it.size < 7
 
 pub data Settings {
   // The most different items to review in a day, and how many of those may be new.
@@ -54,6 +54,8 @@ internal fn Settings.start_of(self, day: DayNumber) -> Moment {
 
 // Whether one of the user's days is a day off. Day 0 was a Thursday.
 internal fn Settings.is_off(self, day: DayNumber) -> Bool {
+  claim result == @days_off.has(Weekday.all[Date.from_day_number(day).weekday() - 1])
+
   @days_off.has(Weekday.all[(day + 3).floor_mod(7)])
 }
 
@@ -61,6 +63,8 @@ internal fn Settings.is_off(self, day: DayNumber) -> Bool {
 // there's none, it's the first working day after that.
 internal fn Settings.working_day_for(self, wanted: DayNumber, today: Day) -> DayNumber {
   require today < wanted <= today + longest_interval
+  claim @is_working_day_for(result, wanted, today)
+  claim never panics
 
   for day in reverse today + 1..wanted + 1 {
     if not @is_off(day) { return day }
@@ -70,7 +74,42 @@ internal fn Settings.working_day_for(self, wanted: DayNumber, today: Day) -> Day
     if not @is_off(day) { return day }
   }
 
+  proof week_has_working_day(self, wanted)
   panic("every week has a working day")
+}
+
+// The day is a working day that's still to come. If it isn't the one that's wanted, no working day
+// lies between them, and it's later only if there's none before.
+internal spec fn Settings.is_working_day_for(self, day: Int, wanted: Int, today: Int) -> Bool {
+  day > today
+    and not @is_off(day)
+    and if day <= wanted {
+      every skipped in day + 1..wanted + 1 { @is_off(skipped) }
+    } else {
+      every skipped in today + 1..day { @is_off(skipped) }
+    }
+}
+
+proof fn week_has_working_day(settings: Settings, first: DayNumber) {
+  require first <= last_day + longest_interval
+  claim any day in first..first + 7 { not settings.is_off(day) }
+
+  if every day in first..first + 7 { settings.is_off(day) } {
+    prove every n in 0..7 { settings.days_off.has(Weekday.all[n]) } by {
+      prove settings.is_off(first + (n - first - 3).floor_mod(7))
+    }
+
+    pigeonhole(Weekday.all, day => day, settings.days_off.keys())
+  }
+}
+
+// Moving two dates off the user's days off never makes them cross over.
+internal proof fn working_days_keep_order(settings: Settings, today: Day) {
+  claim every sooner in today + 1..today + longest_interval + 1 {
+    every later in sooner..today + longest_interval + 1 {
+      settings.working_day_for(sooner, today) <= settings.working_day_for(later, today)
+    }
+  }
 }
 
 // A moment, and the user's day that it falls in.

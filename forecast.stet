@@ -55,6 +55,8 @@ internal fn Forecast.nudge(
   first = max(target - slack(target), shortest)
   var best = first
   for interval in first + 1..min(target + slack(target), settings.max_interval_days) + 1 {
+    invariant every other in first..interval { @is_no_worse(today + best, today + other, settings) }
+
     if (settings.is_off(today + interval), @load(today + interval), (interval - target).abs())
         < (settings.is_off(today + best), @load(today + best), (best - target).abs()) {
       best = interval

@@ -1,13 +1,27 @@
 // Rules about several calls. This file is only here for its proofs, and users can't import it.
 
 import time { Date }
-import ./spacing { Deck, Grade, Item, Settings }
+import ./config { Now }
+import ./forecast { Forecast }
+import ./schedule { Scheduler, grades_keep_order }
+import ./spacing { DaysOff, Deck, Grade, Item, Settings }
 
 // From the same state, a better grade never gives an earlier next review, and none gives one that
 // has already come. `Deck.review` claims to schedule just what `preview` says.
 pub proof fn better_grades_never_come_sooner(deck: Deck, id: Text, now: Moment) {
   claim if deck.preview(id, :failed, now) returns after_failed {
     now < after_failed <= deck.preview(id, :hard, now) <= deck.preview(id, :easy, now)
+  }
+
+  day = deck.settings.day_of(now) else return
+  item = deck.items.get(id) else return
+  forecast = Forecast.of(deck.items, item.group, day)
+  scheduler = Scheduler { now: Now { moment: now, day }, settings: deck.settings, forecast }
+  grades_keep_order(scheduler, item)
+  prove every grade: Grade {
+    if deck.preview(id, grade, now) returns due {
+      item.is_ready(scheduler.now) and scheduler.after_review(item, grade).due(deck.settings) == due
+    }
   }
 }
 
@@ -68,6 +82,16 @@ pub fn forgetting_keeps_today(edit deck: Deck, before: Date, now: Moment) -> Pro
       identical(deck.log(today), was.log(today))
     },
   )
+}
+
+// Changing the days off moves no due time.
+pub fn days_off_move_nothing(edit deck: Deck, days_off: DaysOff, id: Text) -> Bool {
+  claim result
+
+  before = deck.due(id) catch _ { return true }
+  deck.set_settings(Settings { ..deck.settings, days_off })
+  after = deck.due(id) catch _ { return false }
+  after == before
 }
 
 pub data Review { id: Text, grade: Grade, at: Moment }

@@ -1,7 +1,7 @@
 // Decides when an item comes back after a review.
 
 import time { Date }
-import ./config { Days, Now, Settings }
+import ./config { Days, Now, Settings, working_days_keep_order }
 import ./forecast { Forecast, slack }
 import ./item { Ease, Item, Learning, LongTerm, Stage, max_ease, min_ease, passes_to_clear }
 
@@ -139,6 +139,17 @@ fn Scheduler.nudged(self, target: Int, shortest: Days) -> Days {
   @forecast.nudge(@now.day, min(target, @settings.max_interval_days), shortest, @settings)
 }
 
+// Easy's interval is never shorter than hard's, and days off don't make their dates cross over.
+internal proof fn grades_keep_order(scheduler: Scheduler, item: Item) {
+  claim if item.is_ready(scheduler.now)
+      and scheduler.after_review(item, :hard).stage is :long_term(hard) {
+    scheduler.after_review(item, :easy).stage is :long_term(easy)
+      and hard.due.day_number() <= easy.due.day_number()
+  }
+
+  working_days_keep_order(scheduler.settings, scheduler.now.day)
+}
+
 // All that's claimed of a review. Its numbers are those in README.md and NOTES.md, and are written
 // out again so that a slip in the constants above is caught too.
 internal spec fn Scheduler.is_right(self, item: Item, grade: Grade, after: Item) -> Bool {
@@ -239,7 +250,7 @@ spec fn Scheduler.is_nudged_from(self, stage: Stage, target: Int, shortest: Int)
   :long_term(next) = stage else return false
   longest = @settings.max_interval_days
   aim = min(target, longest)
-  next.due.day_number() == @now.day + next.interval
+  @settings.is_working_day_for(next.due.day_number(), @now.day + next.interval, @now.day)
     and next.interval >= shortest
     and aim - @slack_at(target) <= next.interval <= min(aim + @slack_at(target), longest)
     and every other in shortest..longest + 1 {

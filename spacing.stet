@@ -289,6 +289,11 @@ pub fn Deck.review(edit self, id: Str, grade: Grade, moment: Moment) -> Moment f
   claim if succeeds { (old self).schedules(id, grade, @now_at(moment), @items[id]) }
   claim if succeeds { @log(@now_at(moment).date()).holds(id, (old @items)[id]) }
 
+  // Nothing is given a long-term due date on a day off.
+  claim if succeeds and @items[id].stage is :long_term(next) {
+    not @settings.days_off.has(Weekday.all[next.due.weekday() - 1])
+  }
+
   // A review uses up nothing but its own place and its own group's turn, on its own day.
   claim if succeeds {
     today = @date_at(moment)
