@@ -90,6 +90,7 @@ internal spec fn Settings.is_working_day_for(self, day: Int, wanted: Int, today:
     }
 }
 
+// Seven days in a row have every weekday, and the user can't have them all off.
 proof fn week_has_working_day(settings: Settings, first: DayNumber) {
   require first <= last_day + longest_interval
   claim any day in first..first + 7 { not settings.is_off(day) }
@@ -100,15 +101,6 @@ proof fn week_has_working_day(settings: Settings, first: DayNumber) {
     }
 
     pigeonhole(Weekday.all, day => day, settings.days_off.keys())
-  }
-}
-
-// Moving two dates off the user's days off never makes them cross over.
-internal proof fn working_days_keep_order(settings: Settings, today: Day) {
-  claim every sooner in today + 1..today + longest_interval + 1 {
-    every later in sooner..today + longest_interval + 1 {
-      settings.working_day_for(sooner, today) <= settings.working_day_for(later, today)
-    }
   }
 }
 

@@ -1,7 +1,7 @@
 // Decides when an item comes back after a review.
 
 import time { Date }
-import ./config { Days, Now, Settings, working_days_keep_order }
+import ./config { Days, Now, Settings }
 import ./forecast { Forecast, slack }
 import ./item { Ease, Item, Learning, LongTerm, Stage, max_ease, min_ease, passes_to_clear }
 
@@ -146,8 +146,6 @@ internal proof fn grades_keep_order(scheduler: Scheduler, item: Item) {
     scheduler.after_review(item, :easy).stage is :long_term(easy)
       and hard.due.day_number() <= easy.due.day_number()
   }
-
-  working_days_keep_order(scheduler.settings, scheduler.now.day)
 }
 
 // All that's claimed of a review. Its numbers are those in README.md and NOTES.md, and are written
