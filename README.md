@@ -64,9 +64,34 @@ to another date give them whatever that date has left, even minutes after a full
 | `max_interval_days` | 36,500 | The longest interval, from 1 to 36,500. |
 | `utc_offset_minutes`, `day_start_hour` | 0, 0 | When the user's day begins. |
 | `lapse_limit` | none, which is off | How many lapses make an item stubborn, from 1 up. |
+| `days_off` | none | The days of the week to keep long-term due dates off. Any but all seven. |
 
 A setting that's out of range is a panic, so check what people type with `Minutes.of`, `Steps.of`,
-`Days.of`, `UtcOffset.of`, `Hour.of`, `LapseLimit.of` or `Size.of`, which return none for a bad value.
+`Days.of`, `UtcOffset.of`, `Hour.of`, `LapseLimit.of`, `DaysOff.of` or `Size.of`, which return none
+for a bad value.
+
+## Days off
+
+```stet
+import local/spacing { Deck, Settings }
+
+fn take_weekends_off(edit deck: Deck) {
+  deck.set_settings(Settings { ..deck.settings, days_off: Set.of([:saturday, :sunday]) })
+}
+```
+
+From then on, no review gives an item a long-term due date on a day off. Weekdays go by the user's
+own date, as `date_at` gives it.
+
+- A nudge chooses among the working days in its range.
+- If there are none, or the interval is too short to be nudged, the item gets the interval that it
+  would with no days off, and only its due date moves, to the last working day before.
+- If that would be today or earlier, it moves to the first working day after, even if that's further
+  off than `max_interval_days`. So an item that's learned on Friday is due on Monday.
+
+Days late count from the date that the item is given. Dates that are already set stay where they
+are, and learning steps aren't moved. On a day off, the queue and the limits work as on any other.
+A deck that was saved before there were days off opens with none.
 
 ## Stubborn items
 
@@ -110,9 +135,9 @@ limit off.
 | hard | The same step again | The interval × 1.2 |
 | easy | The next step, or after the last, long-term review, which starts at one day | The interval × the item's ease, which starts at 2.5 |
 
-A due date may be nudged by about a tenth of its interval, and at most a week. It goes to the day
-with the fewest of the item's siblings, and then with the fewest reviews. Items that are set aside
-don't count.
+A due date may be nudged by about a tenth of its interval, and at most a week. It goes to the
+working day with the fewest of the item's siblings, and then with the fewest reviews. Items that are
+set aside don't count.
 
 The queue has learning steps first, then long-term reviews by days late ÷ interval, and then new
 items. So after an absence, the items most at risk come first, the rest wait with their true due
@@ -131,7 +156,11 @@ Grades and due dates:
   what `preview` said.
 - A review gives the step, the ease and the interval described above and in NOTES.md. No interval is
   nudged further than that allows, or past the maximum.
-- A nudge takes a day with the fewest siblings, and then the fewest reviews, of those in its range.
+- A nudge takes a day with the fewest siblings, and then the fewest reviews, of the working days in
+  its range, or of all its days if none is a working day.
+- No review gives a long-term due date on a day off. The date is the day on which the interval ends,
+  unless that's a day off. Then it's the last working day before, if that's after today, and
+  otherwise the first one after. Changing the days off moves no due date.
 - A failed item is due again by the end of the day. A pass makes an interval longer, unless it has
   already reached the maximum.
 
@@ -184,6 +213,8 @@ whose saved count has been edited to the largest Int is a panic.
 
 These are only tested: how ties are broken in the queue and between equally light days, which
 `Refusal` a call gives (other than `:set_aside` for an item that is), the default settings, saving
-and loading, and that a backlog clears. The tests include a comparison with a plain model, under
-random edits, reloads and clock changes. Ranges are checked at run time, when settings are made and
-when a deck is loaded. Nothing checks that a loaded deck's logs are the ones that were saved.
+and loading, and that a backlog clears. Because of those ties, it's also only tested that an
+interval is exactly the one that it would be with no days off, when its range has no working day. The
+tests include a comparison with a plain model, under random edits, reloads, days off and clock
+changes. Ranges are checked at run time, when settings are made and when a deck is loaded. Nothing
+checks that a loaded deck's logs are the ones that were saved.
