@@ -154,36 +154,44 @@ a queue took about 50 ms, a review about 1.5 ms, and setting them all aside and 
 Grades and due dates:
 - From the same state, a better grade never gives an earlier next review, and `review` schedules
   what `preview` said.
-- A review gives the step, the ease and the interval described above and in NOTES.md. No interval is
-  nudged further than that allows, or past the maximum.
-- A nudge takes a day with the fewest siblings, and then the fewest reviews, of the working days in
-  its range, or of all its days if none is a working day.
-- No review gives a long-term due date on a day off. The date is the day on which the interval ends,
-  unless that's a day off. Then it's the last working day before, if that's after today, and
-  otherwise the first one after. Changing the days off moves no due date.
-- A failed item is due again by the end of the day. A pass makes an interval longer, unless it has
-  already reached the maximum.
+- A review changes the step, the ease and the interval as described above and in NOTES.md.
+- A failed item is due again by the end of the day. Passing a long-term review makes the interval
+  longer, unless it has already reached the maximum.
+- A nudge stays in its range, and within the maximum interval. It takes the working day with the
+  fewest siblings, and then the fewest reviews. If the whole range is off, it chooses among those
+  days in the same way.
+- No review gives a long-term due date on a day off. That each weekday's name, such as `:saturday`,
+  goes with the right dates is only tested.
+- A long-term review is due on the day that its interval ends. If that's a day off, it's due on the
+  last working day before. If that would be today or earlier, it's due on the first working day
+  after, which can be further off than the maximum interval.
+- Changing the days off moves no due date.
 
 Limits and siblings:
 - No review takes a day past either limit, and a queue offers no more than the day has room for.
-- A queue never has two siblings in long-term review. Once one has been reviewed, no other long-term
-  review is offered or accepted on that date from its group, or from any that it has been in since,
-  whatever is called in between, short of forgetting that date's log. An item that's moved out of
-  those groups is no longer held back.
-- Both rest on the day's log. A review adds itself to that log, and nothing else. Only
-  `forget_logs_before` removes anything, and only whole days that are before both its date and the
-  newest log. So today's log is safe, unless you pass a later date than `date_at` gives, and the
-  clock or the time zone has also gone back from a later day's review. Then the day starts afresh.
+  The limits count ids, so an id that's removed and added again counts once.
+- A queue never has two long-term siblings `ready`.
+- A long-term review uses up its group's turn for the day, and that of any group that the item is
+  then moved to. No other long-term review from those groups is offered or accepted that day,
+  whatever you edit in between. An item that leaves those groups is no longer held back by them.
+- A review adds only itself to the day's log. Only `forget_logs_before` removes anything: whole days
+  before the date that you give it, and never the newest log.
 - `date_at` follows the time zone and the start of the day, and gives the date that the limits use.
-  It gives one for every time at which the user's date is in the years 1 to 9899.
+  It works for any date in the years 1 to 9899.
+
+These limits and turns hold for each of the user's dates, for as long as its log is kept. So a user
+can get more in one sitting if a new time zone or start of day moves them to another date, or if
+today's log is forgotten. Taking the date from `date_at` doesn't always protect that log: it can be
+lost if the clock is wrongly ahead both for a review and for `forget_logs_before`.
 
 The queue:
-- An item that's due is either ready, postponed or set aside. Nothing else is postponed, nothing else
-  is ready unless it's new, and no id is listed twice. Whatever is ready can be reviewed.
-- Both lists are in the order given above.
-- An item that's new or due, and isn't set aside, is left out only for want of a place or of its
-  group's turn. The day's places, or that turn, have then gone to earlier reviews or to items in the
-  queue that are at least as urgent.
+- Every item that's due is ready, postponed or set aside. Only due items are postponed, only due or
+  new ones are ready, and no id is listed twice. Whatever is ready can be reviewed.
+- Both lists have learning steps first, then the most overdue for their interval, and then any new
+  items.
+- A new or due item that isn't set aside waits only if there's no place for it, or its group's turn
+  is taken. What it lacks went to an earlier review that day, or to a ready item that's at least as
+  urgent.
 - `next_step` is the earliest learning step that's still to come today, of an item that isn't set
   aside.
 
@@ -192,11 +200,11 @@ Setting aside and lapses:
   `list_set_aside`. Nothing about it changes but its group, until it's brought back or removed.
 - That list has each such item once and no other, with the most lapses first, and ties in the order
   of adding.
-- An item is set aside just when you ask, or when it passes its last step at or over the lapse limit.
-  It shows which.
+- An item is set aside when you ask, or when it passes its last step at or over the lapse limit, and
+  at no other time. Its `set_aside` says which.
 - `set_aside` and `bring_back` change no log, so the limits and sibling turns above hold through
   them. They change only whether the items that you name are set aside, and clear the lapses of a
-  stubborn one that's brought back. They're refused just when an id is unknown.
+  stubborn one that's brought back. They're refused only if an id is unknown.
 - A failed long-term review adds a lapse, and the third long-term pass in a row clears them. Nothing
   else changes the count, apart from bringing back a stubborn item.
 
@@ -207,14 +215,22 @@ Edits:
   other, except that the logs may note a group whose turn is already used. `forget_logs_before`
   changes only logs. A call that's refused changes nothing.
 
-The proofs are about calls that return, on a deck that's in memory. No index can be out of range,
-and no sum can overflow, except that the count of lapses is checked at run time: failing an item
+The proofs cover a deck in memory, and say nothing of a call that panics. No index can be out of
+range, and no sum can overflow. The count of lapses is checked at run time instead: failing an item
 whose saved count has been edited to the largest Int is a panic.
 
-These are only tested: how ties are broken in the queue and between equally light days, which
-`Refusal` a call gives (other than `:set_aside` for an item that is), the default settings, saving
-and loading, and that a backlog clears. Because of those ties, it's also only tested that an
-interval is exactly the one that it would be with no days off, when its range has no working day. The
-tests include a comparison with a plain model, under random edits, reloads, days off and clock
-changes. Ranges are checked at run time, when settings are made and when a deck is loaded. Nothing
-checks that a loaded deck's logs are the ones that were saved.
+These are only tested:
+- How ties are broken, in the queue and between equally light days. So it's also only tested that,
+  when a nudge's whole range is off, the interval is exactly what it would be with no days off.
+- Which `Refusal` a call gives, other than `:set_aside` for an item that's set aside.
+- The default settings, and a new item's ease of 2.5.
+- Saving and loading.
+- That a backlog clears.
+
+The tests include a comparison with a plain model, under random edits, reloads, days off and clock
+changes.
+
+Ranges are checked at run time, when settings are made and when a deck is loaded. Other changes to a
+save may go unnoticed: an item with no `stage` loads as new, and a day whose log was emptied starts
+afresh. Store a save exactly as it is, since sorting its keys loses the order in which items were
+added.
