@@ -94,6 +94,27 @@ test "a pass lengthens an interval that's just under the maximum, however busy t
   expect deck.review("cat", each(:hard, :easy), at("2027-03-01 09:00")) == at("2027-03-31 00:00")
 }
 
+test "with days off, a pass near the maximum may shorten an interval to reach a lighter day" {
+  var deck = Deck.new(Settings { max_interval_days: 30, days_off: Set.of([:saturday, :sunday]) })
+  deck.items["a"] = due_on("2027-03-05", 29)
+  deck.items["b"] = due_on("2027-04-02", 30)
+  grade = each(Grade.hard, Grade.easy)
+
+  var without = copy deck
+  without.set_settings(Settings { max_interval_days: 30 })
+  expect without.review("a", grade, at("2027-03-05 09:00")) == at("2027-04-04 00:00")
+
+  _ = deck.review("a", grade, at("2027-03-05 09:00"))
+  expect deck.items["a"].stage == due_on("2027-04-01", 27).stage
+}
+
+test "with days off, an interval has reached the maximum from six days short of it" {
+  (interval, due) = each((24, "2027-03-31"), (23, "2027-03-29"))
+  var deck = Deck.new(Settings { max_interval_days: 30, days_off: Set.of([:saturday, :sunday]) })
+  deck.items["a"] = due_on("2027-03-01", interval)
+  expect deck.review("a", :hard, at("2027-03-01 09:00")) == at("{due} 00:00")
+}
+
 test "an empty deck has an empty queue" {
   expect Deck.new().queue(at("2027-03-01 09:00"))
     == Queue { ready: [], postponed: [], next_step: none }

@@ -1,0 +1,31 @@
+// Follows someone who rechecks records on every working day, and always passes them.
+
+import spacing { Deck, Settings, Weekday }
+import ../helpers { march }
+
+// Starts on Monday the 1st, and returns each working day's mean reviews in the later half of the
+// weeks.
+fn mean_reviews(settings: Settings, records: Size, weeks: Size) -> List<F64> {
+  var deck = Deck.new(settings), totals = Map<Weekday, Int>()
+  for n in 0..records { deck.add("{n}") }
+  for day in 0..7 * weeks {
+    weekday = Weekday.all[day % 7]
+    if settings.days_off.has(weekday) { continue }
+
+    for clock in ["09:00", "09:10"] {
+      now = march(1, clock) + 24h * day
+      ready = deck.queue(now).ready
+      for id in ready { _ = deck.review(id, :easy, now) }
+      if day / 7 >= weeks / 2 { totals.get_or_insert(weekday, 0) += ready.size }
+    }
+  }
+
+  totals.values().map(total => F64(total) / F64(weeks - weeks / 2))
+}
+
+test "with weekends off, 500 records at the maximum are spread over all five weekdays" {
+  (max_interval_days, least, most) = each((30, 24.0, 26.0), (23, 32.0, 35.0))
+  settings = Settings { max_interval_days, days_off: Set.of([:saturday, :sunday]) }
+  means = mean_reviews(settings, records: 500, weeks: 104)
+  expect means.size == 5 and means.all(mean => least <= mean <= most)
+}
