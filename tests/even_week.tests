@@ -1,6 +1,6 @@
 // Follows someone who rechecks records on every working day, and always passes them.
 
-import spacing { Deck, Settings, Weekday }
+import spacing { DaysOff, Deck, Settings, Weekday }
 import ../helpers { march }
 
 // Starts on Monday the 1st, and returns each working day's mean reviews in the later half of the
@@ -28,4 +28,17 @@ test "with weekends off, 500 records at the maximum are spread over all five wee
   settings = Settings { max_interval_days, days_off: Set.of([:saturday, :sunday]) }
   means = mean_reviews(settings, records: 500, weeks: 104)
   expect means.size == 5 and means.all(mean => least <= mean <= most)
+}
+
+type SomeDaysOff = DaysOff where not it.is_empty()
+
+// A longer maximum would leave these records too few reviews a day to tell a crowded one by.
+type Maximum = Int where 14 <= it <= 60
+
+test "working days are within two reviews of each other, for any days off and a maximum from 14" (
+  days_off: SomeDaysOff,
+  max_interval_days: Maximum,
+) {
+  means = mean_reviews(Settings { max_interval_days, days_off }, records: 100, weeks: 104)
+  expect means.all(mean => mean > 0.0 and means.all(other => mean - other <= 2.0))
 }
