@@ -42,7 +42,7 @@ log. If I forget a day's log and then set my clock back to that day, it starts a
 - Before an interval is multiplied, it gains a quarter of the days late if hard, or half if easy.
   Fractions of a day are dropped, and easy aims for at least a day more than hard.
 - A pass makes an interval at least a day longer, until it reaches the maximum. From there it can be
-  nudged a little short of the maximum.
+  nudged a little short of the maximum. With days off, it can count as reached six days sooner.
 - Intervals of one or two days aren't nudged, and longer ones can move by at least a day. Of equally
   light days, the closest wins, and then the earlier. Hard and easy may land on the same day.
 - Learning steps are ordered by due time. Equally overdue reviews go by the shorter interval. Other
@@ -93,7 +93,11 @@ Days off:
 - Any days of the week can be off, short of all seven, and none is by default. A weekday is that of
   my own date, by my time zone and start of day.
 - A nudge passes over my days off, and chooses among the working days in its range as usual. That
-  range still stops at the maximum interval, and still leaves a pass's interval at least a day longer.
+  range still stops at the maximum interval.
+- With any day off and a maximum of 14 or more, an interval of at least the maximum less six has
+  reached the maximum, as has one that's over a lowered maximum. Hard and easy then give the same
+  date, from the seven intervals that end at the maximum, even if that's shorter. The last learning
+  step is nudged as usual, whatever its interval.
 - If the range has no working day, or the interval is too short to be nudged, the item gets the
   interval that it would with no days off. Only its due date moves, to the last working day before,
   however busy that is, and even if a sibling is due then. Days late count from the date it's given.

@@ -89,6 +89,12 @@ own date, as `date_at` gives it.
 - If that would be today or earlier, it moves to the first working day after, even if that's further
   off than `max_interval_days`. So an item that's learned on Friday is due on Monday.
 
+With any day off and a `max_interval_days` of 14 or more, an item whose interval is at least that
+maximum less six has reached it. A long-term pass, hard or easy, then nudges it over the seven
+intervals that end at the maximum (24 to 30, for 30), even if that shortens it. It goes to the working
+day with the fewest siblings, then the fewest reviews, and then the closest to the maximum. That keeps
+the working days about equally busy. A maximum under 14 can still leave the week uneven.
+
 Days late count from the date that the item is given. Dates that are already set stay where they
 are, and learning steps aren't moved. On a day off, the queue and the limits work as on any other.
 A deck that was saved before there were days off opens with none.
@@ -156,7 +162,7 @@ Grades and due dates:
   what `preview` said.
 - A review changes the step, the ease and the interval as described above and in NOTES.md.
 - A failed item is due again by the end of the day. Passing a long-term review makes the interval
-  longer, unless it has already reached the maximum.
+  longer, unless it has already reached the maximum, which with days off can be six days short of it.
 - A nudge stays in its range, and within the maximum interval. It takes the working day with the
   fewest siblings, and then the fewest reviews. If the whole range is off, it chooses among those
   days in the same way.
@@ -225,7 +231,7 @@ These are only tested:
 - Which `Refusal` a call gives, other than `:set_aside` for an item that's set aside.
 - The default settings, and a new item's ease of 2.5.
 - Saving and loading.
-- That a backlog clears.
+- That a backlog clears, and that records at the maximum end up spread evenly over the working days.
 
 The tests include a comparison with a plain model, under random edits, reloads, days off and clock
 changes.

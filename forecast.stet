@@ -33,8 +33,7 @@ internal fn Forecast.of(items: Map<Text, Item>, group: Text?, today: Day) -> For
 }
 
 // Returns the interval from `shortest` to the user's maximum that's within the target's slack and
-// ends on the lightest working day. Of days that tie, it takes the closest to the target, and then
-// the earlier. If all of them are days off, it chooses as if none were.
+// ends on the lightest working day.
 internal fn Forecast.nudge(
   self,
   today: Day,
@@ -53,8 +52,27 @@ internal fn Forecast.nudge(
   }
 
   first = max(target - slack(target), shortest)
+  last = min(target + slack(target), settings.max_interval_days)
+  @lightest(today, first, last, target, settings)
+}
+
+// Returns the interval from `first` to `last` that ends on the lightest working day. Of days that
+// tie, it takes the closest to the target, and then the earlier. If all of them are days off, it
+// chooses as if none were.
+internal fn Forecast.lightest(
+  self,
+  today: Day,
+  first: Days,
+  last: Days,
+  target: Days,
+  settings: Settings,
+) -> Days {
+  require first <= last
+  claim first <= result <= last
+  claim every other in first..last + 1 { @is_no_worse(today + result, today + other, settings) }
+
   var best = first
-  for interval in first + 1..min(target + slack(target), settings.max_interval_days) + 1 {
+  for interval in first + 1..last + 1 {
     invariant every other in first..interval { @is_no_worse(today + best, today + other, settings) }
 
     if (settings.is_off(today + interval), @load(today + interval), (interval - target).abs())

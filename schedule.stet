@@ -15,6 +15,9 @@ pub table Grade | ease_change: Int {
 // How much a hard review multiplies an interval by, in percent.
 const hard_growth = 120
 
+// With days off, a maximum of at least this many days spreads items over its whole last week.
+const least_spread_maximum = 14
+
 // All that a review's outcome depends on, apart from the item and its grade.
 internal data Scheduler { now: Now, settings: Settings, forecast: Forecast }
 
@@ -32,10 +35,12 @@ internal fn Scheduler.after_review(self, item: Item, grade: Grade) -> Item {
   }
 
   // A pass never sends an item back to the steps, and makes its interval longer unless that was
-  // already as long as the user allows.
+  // already as long as the user allows, or with days off, in the week that ends there.
   claim if item.stage is :long_term(was) and grade is not :failed {
     result.stage is :long_term(next)
-      and if was.interval < @settings.max_interval_days {
+      and if @is_in_last_week(was.interval) {
+        next.interval >= @settings.max_interval_days - 6
+      } else if was.interval < @settings.max_interval_days {
         next.interval > was.interval
       } else {
         next.interval >= @settings.max_interval_days - slack(@settings.max_interval_days)
@@ -98,6 +103,17 @@ fn Scheduler.after_interval(self, was: LongTerm, ease: Ease, grade: Grade) -> St
   require was.due.day_number() <= @now.day
   claim @follows_interval(was, ease, grade, result)
 
+  if grade is :failed { return @at_step(0, max(was.interval / 4, 1)) }
+
+  // At the maximum, an ordinary nudge can only go back, and often not far enough to get across the
+  // days off, so items would pile up before them. A whole week has every working day.
+  longest = @settings.max_interval_days
+  if not @settings.days_off.is_empty()
+      and longest >= least_spread_maximum
+      and was.interval >= longest - 6 {
+    return @in_days(@forecast.lightest(@now.day, longest - 6, longest, longest, @settings))
+  }
+
   // An item that's recalled late has lasted longer than its interval, and gets credit for part of
   // the delay. That's what keeps a cleared backlog from coming straight back.
   days_late = @now.day - was.due.day_number()
@@ -106,15 +122,11 @@ fn Scheduler.after_interval(self, was: LongTerm, ease: Ease, grade: Grade) -> St
 
   // A nudge doesn't undo an interval's growth, unless it has reached the maximum, where the only
   // way to a lighter day is back.
-  shortest = if was.interval < @settings.max_interval_days { was.interval + 1 } else { 1 }
+  shortest = if was.interval < longest { was.interval + 1 } else { 1 }
   hard = @nudged(hard_target, shortest)
 
-  match grade {
-    :failed => @at_step(0, max(was.interval / 4, 1))
-    :hard => @in_days(hard)
-    // Nudged separately, the two grades could cross over.
-    :easy => @in_days(@nudged(easy_target, hard))
-  }
+  // Nudged separately, the two grades could cross over.
+  @in_days(if grade is :hard { hard } else { @nudged(easy_target, hard) })
 }
 
 // A step ends with the day at the latest. Otherwise a step taken at 23:55 could end after the
@@ -228,10 +240,30 @@ spec fn Scheduler.follows_interval(
   shortest = if was.interval < @settings.max_interval_days { was.interval + 1 } else { 1 }
   match grade {
     :failed => @is_on_step(after, 0, max(was.interval / 4, 1))
+    _ if @is_in_last_week(was.interval) => @is_lightest_of_last_week(after)
     :hard => @is_nudged_from(after, hard, shortest)
     // Easy can't use a day before hard's, but none of those is better than hard's own.
     :easy => @is_nudged_from(after, easy, shortest)
   }
+}
+
+// Whether the user has days off and a maximum of two weeks or more, and this interval is no more
+// than six days short of it.
+spec fn Scheduler.is_in_last_week(self, interval: Int) -> Bool {
+  longest = @settings.max_interval_days
+  @settings.days_off.size > 0 and longest >= 14 and longest - interval <= 6
+}
+
+// Of the seven intervals that end at the user's maximum, this is one that ends on the lightest
+// working day.
+spec fn Scheduler.is_lightest_of_last_week(self, stage: Stage) -> Bool {
+  :long_term(next) = stage else return false
+  longest = @settings.max_interval_days
+  @settings.is_working_day_for(next.due.day_number(), @now.day + next.interval, @now.day)
+    and longest - 7 < next.interval <= longest
+    and every other in longest - 6..longest + 1 {
+      @forecast.is_no_worse(@now.day + next.interval, @now.day + other, @settings)
+    }
 }
 
 spec fn Scheduler.is_on_step(self, stage: Stage, step: Int, interval: Int) -> Bool {

@@ -145,6 +145,21 @@ test "a date goes past the maximum interval if no working day comes sooner" {
   expect after.stage == due_on("2027-03-05", 2).stage
 }
 
+test "the last week is shared out from a maximum of 14, and only by a long-term pass" {
+  // On Monday the 1st, an ordinary nudge of 13 or 14 days can't reach Wednesday the 10th.
+  (max_interval_days, item, interval) = each(
+    (14, due_on("2027-03-01", 8), 9),
+    (14, due_on("2027-03-01", 400), 9),
+    (14, due_on("2027-03-01", 7), 14),
+    (14, on_step(1, "2027-03-01 09:00", 14), 14),
+    (13, due_on("2027-03-01", 13), 13),
+  )
+
+  settings = Settings { ..working_on(:wednesday), max_interval_days }
+  expect reviewed(item, :easy, "2027-03-01 09:00", settings).stage
+    == due_on("2027-03-10", interval).stage
+}
+
 test "a learning step isn't moved, even if it ends as a day off begins" {
   item = on_step(1, "2027-03-01 23:55")
   expect reviewed(item, :hard, "2027-03-01 23:55", working_on(:monday))

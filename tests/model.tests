@@ -172,16 +172,25 @@ fn aim(deck: Deck, id: Str, grade: Grade, today: Int) -> (Int, Int) {
   }
 }
 
+// Returns the interval that a nudge stays closest to, and all those that it may choose.
+fn nudge_range(deck: Deck, id: Str, grade: Grade, today: Int) -> (Int, List<Int>) {
+  maximum = deck.settings.max_interval_days
+  has_reached = deck.items[id].stage is :long_term(was) and was.interval >= maximum - 6
+  if has_reached and maximum >= 14 and not deck.settings.days_off.is_empty() {
+    return (maximum, List.filled_by(7, n => maximum - n))
+  }
+
+  (wanted, shortest) = aim(deck, id, grade, today)
+  target = min(wanted, maximum)
+  slack = if target <= 2 { 0 } else { (target / 10).clamp(1, 7) }
+  around = List.filled_by(2 * slack + 1, n => target - slack + n)
+  (target, around.filter(days => shortest <= days <= maximum))
+}
+
 // Returns the due date and the interval for a grade that leaves an item in long-term review.
 fn next_review(deck: Deck, id: Str, grade: Grade, today: Int) -> LongTerm {
-  (wanted, shortest) = aim(deck, id, grade, today)
-  target = min(wanted, deck.settings.max_interval_days)
-  slack = if target <= 2 { 0 } else { (target / 10).clamp(1, 7) }
-  choices = List
-    .filled_by(2 * slack + 1, n => target - slack + n)
-    .filter(days => shortest <= days <= deck.settings.max_interval_days)
-    .sorted_by(days => (load(deck, id, today + days), (days - target).abs(), days))
-
+  (target, range) = nudge_range(deck, id, grade, today)
+  choices = range.sorted_by(days => (load(deck, id, today + days), (days - target).abs(), days))
   if choices.first_where(days => is_working(deck, today + days)) is some(interval) {
     return LongTerm { due: Date.from_day_number(today + interval), interval }
   }
@@ -374,7 +383,7 @@ test "a crowded deck gets the due dates that the rules give, for any days off" (
   var deck = Deck.new(Settings {
     new_limit: 30,
     step_minutes: [1],
-    max_interval_days: [2, 5, 25, 36_500][rng.below(4)],
+    max_interval_days: [2, 5, 13, 14, 25, 36_500][rng.below(6)],
   })
 
   for n in 0..30 {
