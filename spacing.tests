@@ -115,6 +115,29 @@ test "with days off, an interval has reached the maximum from six days short of 
   expect deck.review("a", :hard, at("2027-03-01 09:00")) == at("{due} 00:00")
 }
 
+test "an item that was learned while the clock said 1970 is seen again within weeks of a pass" {
+  var deck = Deck.new()
+  deck.add("a")
+  for clock in ["09:00", "09:10"] { _ = deck.review("a", :easy, at("1970-01-01 {clock}")) }
+  expect deck.preview("a", :hard, at("2027-03-01 09:00")) == at("2027-03-10 00:00")
+  expect deck.preview("a", :easy, at("2027-03-01 09:00")) == at("2027-04-10 00:00")
+}
+
+test "an interval of over 30 days gets credit for as many days late as it has" {
+  (grade, interval) = each((Grade.hard, 150), (Grade.easy, 375))
+  var deck = Deck.new()
+  deck.items["a"] = due_on("2027-03-01", 100)
+  _ = deck.review("a", grade, at("2027-03-01 09:00") + 24h * 300)
+  expect deck.items["a"].stage is :long_term(next) and next.interval == interval
+}
+
+test "the queue goes by all the days late, even those that a pass won't count" {
+  var deck = Deck.new()
+  deck.items["a year late"] = due_on("2026-03-01", 1)
+  deck.items["ten years late"] = due_on("2017-03-01", 2)
+  expect deck.queue(at("2027-03-01 09:00")).ready == ["ten years late", "a year late"]
+}
+
 test "an empty deck has an empty queue" {
   expect Deck.new().queue(at("2027-03-01 09:00"))
     == Queue { ready: [], postponed: [], next_step: none }

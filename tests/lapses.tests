@@ -1,6 +1,6 @@
 import json
 import spacing { Deck, Grade, Item, Queue, Settings }
-import ../helpers { learned, march }
+import ../helpers { at, learned, march }
 
 // Reviews an item as soon as it's due, once with each of these grades.
 fn grade_when_due(edit deck: Deck, id: Str, grades: [Grade]) {
@@ -75,6 +75,17 @@ test "a stubborn item stays so until it's brought back, with no lapses and its t
   expect deck.items["a"].lapses == 0
   expect deck.queue(march(12)).ready == ["a"] and deck.due("a") == march(4, "00:00")
   expect deck.review("a", :easy, march(12)) == march(22, "00:00")
+}
+
+test "a stubborn item that's brought back after a year is seen again within weeks of a pass" {
+  var deck = learned(["a"], Settings { lapse_limit: 1 })
+  _ = deck.review("a", :failed, march(2))
+  for clock in ["09:01", "09:11"] { _ = deck.review("a", :easy, march(2, clock)) }
+  expect deck.items["a"].set_aside is some(:stubborn)
+
+  deck.bring_back(["a"])
+  expect deck.preview("a", :hard, at("2028-03-02 09:00")) == at("2028-03-11 00:00")
+  expect deck.preview("a", :easy, at("2028-03-02 09:00")) == at("2028-04-07 00:00")
 }
 
 test "raising the lapse limit, or turning it off, brings nothing back" {
