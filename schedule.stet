@@ -47,6 +47,11 @@ internal fn Scheduler.after_review(self, item: Item, grade: Grade) -> Item {
       }
   }
 
+  // However late it is, one pass never turns a short interval into a long one.
+  claim if item.stage is :long_term(was) and result.stage is :long_term(next) {
+    next.interval <= 5 * was.interval + 49
+  }
+
   match item.stage {
     :new => @moved_from_step(item, @after_step(0, 1, grade))
     :learning(learning) =>
