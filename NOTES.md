@@ -18,7 +18,8 @@ None.
    day.
 10. No review gives an item a long-term due date on one of my days off.
 11. Changing my days off moves no due date that's already set.
-12. With no days off, every answer is what it was before there was such a setting.
+12. With no days off, every answer is what it was before there was such a setting, except that a pass
+    now counts only so many days late.
 
 In rules 2, 3 and 9, a day is one of my dates, as `date_at` gives it, and they're counted from its
 log. If I forget a day's log and then set my clock back to that day, it starts afresh.
@@ -40,7 +41,8 @@ log. If I forget a day's log and then set my clock back to that day, it starts a
 - A long-term review changes the item's ease: -0.2 if failed, -0.15 if hard and +0.05 if easy,
   within 1.3 to 3. Learning steps don't change it, and failing one doesn't cut the interval again.
 - Before an interval is multiplied, it gains a quarter of the days late if hard, or half if easy.
-  Fractions of a day are dropped, and easy aims for at least a day more than hard.
+  At most 30 days late count, or as many as the interval if that's more. Fractions of a day are
+  dropped, and easy aims for at least a day more than hard.
 - A pass makes an interval at least a day longer, until it reaches the maximum. From there it can be
   nudged a little short of the maximum. With days off, it can count as reached six days sooner.
 - Intervals of one or two days aren't nudged, and longer ones can move by at least a day. Of equally

@@ -148,7 +148,8 @@ set aside don't count.
 The queue has learning steps first, then long-term reviews by days late ÷ interval, and then new
 items. So after an absence, the items most at risk come first, the rest wait with their true due
 dates, and new items only get the places that are left. An item that's recalled late gets a longer
-interval for it, which keeps the backlog from coming straight back.
+interval for it, which keeps the backlog from coming straight back. That counts at most 30 days late,
+or as many as the item's interval if that's more. The queue's order goes by all the days late.
 
 `queue`, `review` and `list_set_aside` each look at the whole deck. With 100,000 items, all overdue,
 a queue took about 50 ms, a review about 1.5 ms, and setting them all aside and listing them about
@@ -163,6 +164,7 @@ Grades and due dates:
 - A review changes the step, the ease and the interval as described above and in NOTES.md.
 - A failed item is due again by the end of the day. Passing a long-term review makes the interval
   longer, unless it has already reached the maximum, which with days off can be six days short of it.
+- However late it is, a pass gives an interval of at most five times the old one, plus seven weeks.
 - A nudge stays in its range, and within the maximum interval. It takes the working day with the
   fewest siblings, and then the fewest reviews. If the whole range is off, it chooses among those
   days in the same way.

@@ -15,6 +15,9 @@ pub table Grade | ease_change: Int {
 // How much a hard review multiplies an interval by, in percent.
 const hard_growth = 120
 
+// A pass counts at most this many days late, or as many as the item's interval if that's more.
+const most_days_late = 30
+
 // With days off, a maximum of at least this many days spreads items over its whole last week.
 const least_spread_maximum = 14
 
@@ -120,8 +123,9 @@ fn Scheduler.after_interval(self, was: LongTerm, ease: Ease, grade: Grade) -> St
   }
 
   // An item that's recalled late has lasted longer than its interval, and gets credit for part of
-  // the delay. That's what keeps a cleared backlog from coming straight back.
-  days_late = @now.day - was.due.day_number()
+  // the delay. That's what keeps a cleared backlog from coming straight back. The credit is
+  // limited, since a long delay may be a wrong clock, or time that a shaky item spent set aside.
+  days_late = min(@now.day - was.due.day_number(), max(most_days_late, was.interval))
   hard_target = max((was.interval + days_late / 4) * hard_growth / 100, was.interval + 1)
   easy_target = max((was.interval + days_late / 2) * ease / 100, hard_target + 1)
 
@@ -239,7 +243,7 @@ spec fn Scheduler.follows_interval(
   grade: Grade,
   after: Stage,
 ) -> Bool {
-  late = @now.day - was.due.day_number()
+  late = min(@now.day - was.due.day_number(), if was.interval > 30 { was.interval } else { 30 })
   hard = max((was.interval + late / 4) * 120 / 100, was.interval + 1)
   easy = max((was.interval + late / 2) * ease / 100, hard + 1)
   shortest = if was.interval < @settings.max_interval_days { was.interval + 1 } else { 1 }

@@ -52,6 +52,12 @@ test "an item that's recalled late gets credit for the delay" {
   expect reviewed(item, :easy, "2027-03-01 09:00").stage == due_on("2027-04-20", 50).stage
 }
 
+test "a short interval gets credit for 30 days late, and no more" {
+  (due, interval) = each(("2027-01-31", 60), ("2027-01-30", 62), ("2027-01-28", 62))
+  after = reviewed(due_on(due, 10), :easy, "2027-03-01 09:00")
+  expect after.stage is :long_term(next) and next.interval == interval
+}
+
 test "a forgotten item is learned again, and resumes at a quarter of its interval" {
   var item = reviewed(due_on("2027-03-01", 40), :failed, "2027-03-01 09:00")
   expect item == Item { ..on_step(0, "2027-03-01 09:01", 10), ease: 230, lapses: 1 }

@@ -163,7 +163,8 @@ fn aim(deck: Deck, id: Str, grade: Grade, today: Int) -> (Int, Int) {
     :new => (1, 1)
     :learning(was) => (was.interval, 1)
     :long_term(was) => {
-      late = today - was.due.day_number()
+      var late = today - was.due.day_number()
+      if late > 30 and late > was.interval { late = max(30, was.interval) }
       hard = max((was.interval + late / 4) * 12 / 10, was.interval + 1)
       easy = max((was.interval + late / 2) * deck.items[id].ease / 100, hard + 1)
       shortest = if was.interval < deck.settings.max_interval_days { was.interval + 1 } else { 1 }
