@@ -20,8 +20,11 @@ None.
 11. Changing my days off moves no due date that's already set.
 12. With no days off, every answer is what it was before there was such a setting, except that a pass
     now counts only so many days late.
+13. Apart from an item's own review, only bringing it forward moves its due date.
+14. Bringing items forward never makes one due later, and never gets me past a daily limit, or two
+    long-term siblings on one day.
 
-In rules 2, 3 and 9, a day is one of my dates, as `date_at` gives it, and they're counted from its
+In rules 2, 3, 9 and 14, a day is one of my dates, as `date_at` gives it, and they're counted from its
 log. If I forget a day's log and then set my clock back to that day, it starts afresh.
 
 ## Other rules
@@ -36,7 +39,8 @@ log. If I forget a day's log and then set my clock back to that day, it starts a
 - A new time zone or start of day may open another date at once, with whatever places and sibling
   turns that date has left. No date gets more than its own.
 - A learning step ends with the day at the latest, so a 10-minute step at 23:55 is due at midnight.
-- A long-term review is due from the start of its day. Nothing can be reviewed early.
+- A long-term review is due from the start of its day. Nothing can be reviewed early, unless it's
+  first brought forward.
 - Any item that the rules allow can be reviewed, even if the queue gave its place to another.
 - A long-term review changes the item's ease: -0.2 if failed, -0.15 if hard and +0.05 if easy,
   within 1.3 to 3. Learning steps don't change it, and failing one doesn't cut the interval again.
@@ -58,7 +62,7 @@ log. If I forget a day's log and then set my clock back to that day, it starts a
   but counts only once that day. If it had a long-term review, it uses up its new group's day too.
 - If a limit is lowered below what the day has had, items that have a place can finish their steps.
 - Each date has its own limits, so a clock that goes back finds that day as it left it. An item that
-  was reviewed under a wrong clock keeps the due date that it got, unless it's removed and added.
+  was reviewed under a wrong clock keeps the due date that it got, unless it's brought forward.
 - The time zone is a fixed offset, which the caller changes for daylight saving. Lowering the
   maximum interval doesn't move the due dates that are already set.
 - An item on a step that the settings no longer have is treated as on the last one.
@@ -79,6 +83,15 @@ Setting aside:
 - Its review or preview is refused as set aside, even if it also isn't due or doesn't fit. Only a
   time that's off the calendar is reported ahead of that.
 - The list has the most lapses first, and ties in the order of adding.
+
+Bringing forward:
+- Items are brought forward by the list. Each that's due later becomes due at once: a learning item
+  at that time, and a long-term one on that date of mine, even if it's a day off. One that's new,
+  already due or set aside is left exactly as it is.
+- A time that's off the calendar, or else an unknown id, refuses the whole call. A repeated id is fine.
+- The item keeps its interval, so its next pass grows that as if it had been waited out.
+- One that has already been reviewed today still has its place, and can be reviewed again. But if that
+  was a long-term review and it's in a group, it has used the group's turn, and waits for another day.
 
 Lapses:
 - Failing a long-term review adds a lapse, and failing a step doesn't. Three long-term passes in a
