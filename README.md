@@ -41,6 +41,7 @@ demo/main.stet follows a learner through a two-month absence. Build it with
 | `review(id, grade, now)` | Records a review, and returns when the item is next due. |
 | `preview(id, grade, now)` | Returns what `review` would, and changes nothing. |
 | `set_aside(ids)`, `bring_back(ids)` | Stops offering some items, or offers them again. They keep their schedules. |
+| `bring_forward(ids, now)` | Makes those that are due later due at once. |
 | `list_set_aside()` | Returns the ids that are set aside, with the most lapses first, and ties in the order of adding. |
 | `due(id)`, `items` | An item's true due time, and each item's group, stage, ease, `lapses` and reason for being `set_aside`. |
 | `settings`, `set_settings(settings)` | Reads or changes the settings. |
@@ -133,6 +134,22 @@ stubborn one comes back with no lapses, and one that was set aside by hand keeps
 A deck that was saved before there were lapses opens with none, with nothing set aside and with the
 limit off.
 
+## After a wrong clock
+
+An item that's reviewed with the clock a year ahead is due a year too late, and is in no list until
+then. Nothing can tell which clock was right, so let the user bring items forward:
+
+```stet
+import local/spacing { Deck }
+
+fn review_now(edit deck: Deck, ids: [Text]) { deck.bring_forward(ids, Clock.now()) }
+```
+
+Each that's due later becomes due at once: a learning item at that time, and a long-term one on that
+date, even if it's a day off. Nothing else about it changes, and it waits for limits and siblings like
+any other. Items that are new, already due or set aside are left exactly as they are, and repeated ids
+are fine. A time off the calendar, or else an unknown id, refuses the whole call.
+
 ## How it schedules
 
 | Grade | New or learning | In long-term review |
@@ -217,8 +234,12 @@ Setting aside and lapses:
   else changes the count, apart from bringing back a stubborn item.
 
 Edits:
-- Only an item's own review changes its due date, step, interval or ease. A new time zone or start
-  of day leaves a long-term review on its date, and moves the time at which that date begins.
+- Only an item's own review changes its step, interval or ease, and only that or `bring_forward`
+  changes its due date. A new time zone or start of day leaves a long-term review on its date, and
+  moves the time at which that date begins.
+- `bring_forward` changes only the due dates of the items that you name, as described above, and
+  never makes one due later. It changes no log, so the limits and sibling turns above hold through it.
+  It's refused only if the time is off the calendar or an id is unknown.
 - `add`, `set_group`, `remove` and `set_settings` make the change that they're asked for and no
   other, except that the logs may note a group whose turn is already used. `forget_logs_before`
   changes only logs. A call that's refused changes nothing.

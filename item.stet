@@ -15,7 +15,7 @@ pub type Stage = new | learning(Learning) | long_term(LongTerm)
 pub data Learning { step: Size, due: Moment, interval: Days }
 
 // `interval` is the number of days from the last review to the due date, unless that date was
-// moved to avoid a day off.
+// moved to avoid a day off, or was brought forward.
 pub data LongTerm { due: Date, interval: Days }
 
 // This many long-term passes in a row clear an item's lapses.
@@ -59,6 +59,33 @@ internal fn Item.is_ready(self, now: Now) -> Bool {
     :new => true
     :learning(learning) => learning.due <= now.moment
     :long_term(long_term) => long_term.due.day_number() <= now.day
+  }
+}
+
+// Makes the item due at once, if it's due later and isn't set aside.
+internal fn Item.bring_forward(edit self, now: Now) {
+  claim self == (old self).brought_forward(now)
+
+  if @set_aside is not none or @is_ready(now) { return }
+  match edit @stage {
+    :new => {}
+    :learning(learning) => learning.due = now.moment
+    :long_term(long_term) => long_term.due = now.date()
+  }
+}
+
+internal spec fn Item.brought_forward(self, now: Now) -> Item {
+  match @stage {
+    _ if @set_aside is not none => self
+    :learning(was) if was.due > now.moment => Item {
+      ..self,
+      stage: :learning(Learning { ..was, due: now.moment }),
+    }
+    :long_term(was) if was.due.day_number() > now.day => Item {
+      ..self,
+      stage: :long_term(LongTerm { ..was, due: now.date() }),
+    }
+    else => self
   }
 }
 

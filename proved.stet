@@ -94,6 +94,25 @@ pub fn days_off_move_nothing(edit deck: Deck, days_off: DaysOff, id: Text) -> Bo
   after == before
 }
 
+// Bringing items forward makes none due later, and moves none that's already due. Each one that's
+// named is then due, unless it's new or set aside.
+pub fn bringing_forward_delays_nothing(
+  edit deck: Deck,
+  ids: [Text],
+  now: Moment,
+  id: Text,
+) -> Bool {
+  claim result
+
+  was_due = deck.due(id) catch _ { return true }
+  deck.bring_forward(ids, now) catch _ { return true }
+  is_due = deck.due(id) catch _ { return false }
+  before = was_due else return is_due is none
+  after = is_due else return false
+  if before <= now { return after == before }
+  after <= if ids.has(id) and deck.items[id].set_aside is none { now } else { before }
+}
+
 pub data Review { id: Text, grade: Grade, at: Moment }
 
 // Every call that edits a deck.
@@ -104,6 +123,7 @@ pub type Call =
   | remove(List<Text>)
   | set_aside(List<Text>)
   | bring_back(List<Text>)
+  | bring_forward(List<Text>, Moment)
   | set_settings(Settings)
   | forget_logs_before(Date)
 
@@ -235,6 +255,7 @@ fn make(edit deck: Deck, call: Call) {
     :remove(ids) => deck.remove(ids)
     :set_aside(ids) => deck.set_aside(ids)
     :bring_back(ids) => deck.bring_back(ids)
+    :bring_forward(ids, now) => deck.bring_forward(ids, now)
     :set_settings(settings) => deck.set_settings(settings)
     :forget_logs_before(date) => deck.forget_logs_before(date)
   }

@@ -65,8 +65,9 @@ pub type Deck {
       }
     }
   }
-  // Only a review changes a due date, so an item that's postponed keeps its own.
-  claim every pub method except [review] {
+  // Only a review, or bringing an item forward, changes a due date. `bring_forward` leaves alone an
+  // item that's already due, so one that's postponed keeps its own.
+  claim every pub method except [review, bring_forward] {
     every id, found in @items {
       if (old @items).get(id) is some(was) { found.stage == was.stage and found.ease == was.ease }
     }
@@ -208,6 +209,29 @@ pub fn Deck.bring_back(edit self, ids: [Text]) fails Refusal {
     edit found = @items[id]
     if found.set_aside is some(:stubborn) { found.lapses = 0 }
     found.set_aside = none
+  }
+}
+
+// Makes each of these items that's due later due at once, as after a review under a wrong clock. It
+// then waits for limits and siblings like any other. Items that are set aside stay as they are.
+pub fn Deck.bring_forward(edit self, ids: [Text], moment: Moment) fails Refusal {
+  claim succeeds
+    == (old @settings.day_of(moment) is not none and every id in ids { (old @items).has(id) })
+  claim if fails { identical(self, old self) }
+  claim if succeeds {
+    every id, was in old @items {
+      @items.get(id) == if ids.has(id) { was.brought_forward(@now_at(moment)) } else { was }
+    }
+  }
+
+  now = @now_at(moment)
+  if not ids.all(id => @items.has(id)) { fail :unknown_id }
+  for at, id in ids {
+    invariant every other, was in old @items {
+      @items.get(other) == if ids[..at].has(other) { was.brought_forward(now) } else { was }
+    }
+
+    @items[id].bring_forward(now)
   }
 }
 

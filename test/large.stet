@@ -44,6 +44,11 @@ fn main() {
   if deck.queue(now) != after { panic("wrong queue once they're back") }
   report("queue", edit started)
 
+  deck.bring_forward(deck.items.keys(), now)
+  report("bring them all forward", edit started)
+  if deck.queue(now).postponed.size != size { panic("a group got a second turn") }
+  report("queue", edit started)
+
   saved = json.encode(deck)
   report("save {saved.size.with_commas()} bytes", edit started)
 

@@ -301,6 +301,22 @@ fn Diary.bring_back(edit self, edit deck: Deck, chosen: [Text]) {
   }
 }
 
+fn Diary.bring_forward(edit self, edit deck: Deck, chosen: [Text], now: Moment) {
+  if chosen.any(id => not deck.items.has(id)) {
+    expect deck.bring_forward(chosen, now) fails :unknown_id
+    return
+  }
+
+  for edit entry in @items {
+    if not chosen.has(entry.0) or entry.1.set_aside is not none { continue }
+    if is_due(deck, entry.0, now) { continue }
+    if edit entry.1.stage is :learning(step) { step.due = now }
+    if edit entry.1.stage is :long_term(next) { next.due = Date.from_day_number(day_of(deck, now)) }
+  }
+
+  deck.bring_forward(chosen, now)
+}
+
 fn Diary.forget_before(edit self, edit deck: Deck, day: Int) {
   deck.forget_logs_before(Date.from_day_number(day))
   newest = @entries.map(entry => entry.day).max()
@@ -347,10 +363,10 @@ test "a deck agrees with a diary, whatever the user and the clock do" (seed: u64
   var rng = random.new(seed), now = Moment.from_seconds(1_800_000_000)
   var diary = Diary { settings: some_settings(edit rng) }
   var deck = Deck.new(diary.settings)
-  for _ in 0..330 {
+  for _ in 0..345 {
     id = ids[rng.below(ids.size)]
     grade = [Grade.failed, :hard, :easy, :easy, :easy][rng.below(5)]
-    match rng.below(46) {
+    match rng.below(48) {
       0..=5 => diary.add(edit deck, id, some_group(edit rng))
       6..=7 => diary.set_group(edit deck, id, some_group(edit rng))
       8 => diary.remove(edit deck, id)
@@ -368,6 +384,7 @@ test "a deck agrees with a diary, whatever the user and the clock do" (seed: u64
       28 => now += 1us * rng.below(1_000_000)
       29 => diary.set_aside(edit deck, some_ids(edit rng, 3))
       30..=32 => diary.bring_back(edit deck, some_ids(edit rng, 4))
+      33..=34 => diary.bring_forward(edit deck, some_ids(edit rng, 3), now)
       else => if deck.queue(now).ready.first() is some(first) {
         diary.review(edit deck, first, grade, now)
       }
