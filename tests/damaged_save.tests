@@ -1,6 +1,6 @@
 import json
 import spacing { Deck }
-import ../helpers { learned }
+import ../helpers { learned, march }
 
 test "a save doesn't load if an item lacks its stage or ease, or a day's log has been emptied" {
   saved = json.encode(learned(["a"]))
@@ -13,4 +13,57 @@ test "a save doesn't load if an item lacks its stage or ease, or a day's log has
   )
 
   expect json.decode<Deck>(saved.replace(good, bad)) fails json.Error { .. }
+}
+
+// No item's schedule is a new one's, and each of the four lists has an entry on some day.
+fn deck_in_use() -> Deck {
+  var deck = learned(["passed", "failed"])
+  deck.set_group("passed", "cat")
+  _ = deck.review("passed", :easy, march(2))
+  _ = deck.review("failed", :failed, march(2))
+  deck.set_aside(["failed"])
+  deck
+}
+
+// Returns the path of every member in a tree, at any depth.
+fn members(tree: json.Tree) -> List<List<Text>> {
+  :object(fields) = tree else return []
+  var paths = List<List<Text>>()
+  for at, name in fields.names {
+    paths.push([name])
+    for inner in members(fields.values[at]) { paths.push([name] + inner) }
+  }
+
+  paths
+}
+
+type Damage = removed | misspelled | nulled | emptied
+
+test "whichever member of a save is damaged, it's refused or keeps every schedule and log" {
+  deck = deck_in_use()
+  var tree = json.parse(json.encode(deck)).tree()
+  names = each(members(tree))
+  path = names.map(name => name[..])
+  damage = each(Damage.all)
+
+  // Without a whole item or day, it's just the save of a deck that never had one.
+  is_entry = path is ["items" | "history", _]
+  if (is_entry and damage is :removed) or (path is ["items" | "history"] and damage is :emptied) {
+    return
+  }
+
+  value = tree.remove_at(path) else panic("it's one of the members")
+  expect match damage {
+    :removed => true
+    :misspelled => tree.edit_at(path[..path.size - 1], parent => parent.put("oops", value)) == true
+    :nulled => tree.put_at(path, :null)
+    :emptied => tree.put_at(path, json.parse(`{}`).tree())
+  }
+
+  loaded = json.try_decode<Deck>(tree.json()) else return
+  expect Set.of(loaded.items.map((_, item) => (item.stage, item.ease)))
+    == Set.of(deck.items.map((_, item) => (item.stage, item.ease)))
+  for date in [deck.date_at(march(1)), deck.date_at(march(2))] {
+    expect loaded.log(date) == deck.log(date)
+  }
 }
