@@ -23,6 +23,7 @@ None.
 13. Apart from an item's own review, only bringing it forward moves its due date.
 14. Bringing items forward never makes one due later, and never gets me past a daily limit, or two
     long-term siblings on one day.
+15. No save loads with an item's schedule replaced by a default.
 
 In rules 2, 3, 9 and 14, a day is one of my dates, as `date_at` gives it, and they're counted from its
 log. If I forget a day's log and then set my clock back to that day, it starts afresh.
@@ -67,10 +68,11 @@ log. If I forget a day's log and then set my clock back to that day, it starts a
   maximum interval doesn't move the due dates that are already set.
 - An item on a step that the settings no longer have is treated as on the last one.
 - Any text names a group, even an empty one. Only none means that an item has no siblings.
-- A saved deck has to have its settings, items and logs. Within those, a setting, a log's list or an
-  item's field that's missing takes its default, and an unknown field is ignored. So a deck from
-  before there were lapses opens with none, with nothing set aside and with the lapse limit off,
-  and one from before there were days off opens with none of those.
+- A saved deck has to have its settings, items and logs, each item's stage and ease, and each log's
+  four lists. A null counts as missing for those. A setting or any other field of an item that's
+  missing takes its default, and an unknown field is ignored. So a deck from before there were lapses
+  opens with none, with nothing set aside and with the lapse limit off, and one from before there
+  were days off opens with none of those.
 - Times outside the years 1 to 9899 are refused, so that every due date fits in the calendar.
 
 Setting aside:

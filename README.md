@@ -253,13 +253,14 @@ These are only tested:
   when a nudge's whole range is off, the interval is exactly what it would be with no days off.
 - Which `Refusal` a call gives, other than `:set_aside` for an item that's set aside.
 - The default settings, and a new item's ease of 2.5.
-- Saving and loading.
+- Saving and loading, and that a damaged save never loads with a default in place of a schedule.
 - That a backlog clears, and that records at the maximum end up spread evenly over the working days.
 
 The tests include a comparison with a plain model, under random edits, reloads, days off and clock
 changes.
 
-Ranges are checked at run time, when settings are made and when a deck is loaded. Other changes to a
-save may go unnoticed: an item with no `stage` loads as new, and a day whose log was emptied starts
-afresh. Store a save exactly as it is, since sorting its keys loses the order in which items were
-added.
+Ranges are checked at run time, when settings are made and when a deck is loaded. A save doesn't load
+if an item lacks its `stage` or its `ease`, or if a day's log lacks any of its four lists. Other
+changes to a save may go unnoticed, such as a whole item or day that's gone, an id that's taken out of
+a log, or another field that's missing and takes its default. Store a save exactly as it is, since
+sorting its keys loses the order in which items were added.

@@ -1,5 +1,7 @@
 // Decides what a day still has room for. The queue and each review both ask here.
 
+import format
+import json { Json }
 import ./config { Settings }
 import ./item { Item }
 import ./refusal { Refusal }
@@ -12,6 +14,28 @@ pub data DayLog {
   long_term: Set<Text> = Set(),
   // The groups that those in long-term review were in at the time, and any that they've left since.
   groups: Set<Text> = Set(),
+}
+
+// A log as it's saved. Every version has written all four lists, so they have no defaults here: a
+// save that lacks one is damaged, and loading it would give the day's places or turns again.
+data SavedLog is Json {
+  reviewed: Set<Text>,
+  new: Set<Text>,
+  long_term: Set<Text>,
+  groups: Set<Text>,
+}
+
+pub DayLog is Json {
+  fn put_to(self, edit out: json.Out, depth: format.Levels) {
+    DayLog { reviewed, new, long_term, groups } = self
+    SavedLog { reviewed, new, long_term, groups }.put_to(edit out, depth)
+  }
+
+  fn get_from<I: format.Reader of json.In>(edit input: I, depth: format.Levels) -> DayLog? {
+    saved = try SavedLog.get_from(edit input, depth)
+    SavedLog { reviewed, new, long_term, groups } = take saved
+    DayLog { reviewed, new, long_term, groups }
+  }
 }
 
 // Notes a review of an item, given as it was before that review.

@@ -442,8 +442,8 @@ test "a deck from before there were lapses has none, nothing set aside and no la
 
 test "lapses, items that are set aside and the lapse limit are saved under these names" {
   saved = `{"settings":{"lapse_limit":3},"history":{},"items":{`
-    + `"a":{"lapses":2,"passes_since_lapse":1,"set_aside":"by_hand"},`
-    + `"b":{"lapses":4,"set_aside":"stubborn"}}}`
+    + `"a":{"stage":"new","ease":250,"lapses":2,"passes_since_lapse":1,"set_aside":"by_hand"},`
+    + `"b":{"stage":"new","ease":250,"lapses":4,"set_aside":"stubborn"}}}`
 
   deck = json.decode<Deck>(saved)
   expect deck.settings == Settings { lapse_limit: 3 }

@@ -13,8 +13,8 @@ fn main() {
   for n in 0..size {
     due = "{2027 + n % 3}-0{1 + n % 7}-{10 + n % 17}"
     stage = `{"long_term":{"due":"` + due + `","interval":` + "{1 + n % 997}" + "}}"
-    lapses = `,"lapses":` + "{n % 11}"
-    items.push(`"item ` + "{n}" + `":{"group":"` + "{n / 2}" + `","stage":` + stage + lapses + "}")
+    rest = `,"ease":250,"lapses":` + "{n % 11}"
+    items.push(`"item ` + "{n}" + `":{"group":"` + "{n / 2}" + `","stage":` + stage + rest + "}")
   }
 
   var deck = json.decode<Deck>(`{"history":{},"settings":{},"items":{` + items.join(",") + "}}")

@@ -1,6 +1,6 @@
 import json
-import spacing { Deck }
-import ../helpers { learned, march }
+import spacing { DayLog, Deck, Item, Settings }
+import ../helpers { date, learned, march }
 
 test "a save doesn't load if an item lacks its stage or ease, or a day's log has been emptied" {
   saved = json.encode(learned(["a"]))
@@ -13,6 +13,21 @@ test "a save doesn't load if an item lacks its stage or ease, or a day's log has
   )
 
   expect json.decode<Deck>(saved.replace(good, bad)) fails json.Error { .. }
+}
+
+test "a save doesn't load if a log lacks any one list, even an empty one" {
+  name = each("reviewed", "new", "long_term", "groups")
+  saved = json.encode(learned(["a"])).replace(`"` + name + `":[`, `"oops":[`)
+  expect json.decode<Deck>(saved) fails json.Error { cause: :missing, .. }
+}
+
+test "other missing fields take their defaults, and unknown ones are ignored" {
+  saved = `{"settings":{"later":1},"items":{"a":{"stage":"new","ease":180,"later":1}},"history":{`
+    + `"2027-03-01":{"reviewed":["b"],"new":[],"long_term":[],"groups":[],"later":1}},"later":1}`
+
+  deck = json.decode<Deck>(saved)
+  expect deck.settings == Settings {} and deck.items["a"] == Item { ease: 180 }
+  expect deck.log(date("2027-03-01")) == DayLog { reviewed: Set.of(["b"]) }
 }
 
 // No item's schedule is a new one's, and each of the four lists has an entry on some day.
@@ -63,7 +78,5 @@ test "whichever member of a save is damaged, it's refused or keeps every schedul
   loaded = json.try_decode<Deck>(tree.json()) else return
   expect Set.of(loaded.items.map((_, item) => (item.stage, item.ease)))
     == Set.of(deck.items.map((_, item) => (item.stage, item.ease)))
-  for date in [deck.date_at(march(1)), deck.date_at(march(2))] {
-    expect loaded.log(date) == deck.log(date)
-  }
+  for day in [date("2027-03-01"), date("2027-03-02")] { expect loaded.log(day) == deck.log(day) }
 }
