@@ -160,7 +160,7 @@ are fine. A time off the calendar, or else an unknown id, refuses the whole call
 
 A due date may be nudged by about a tenth of its interval, and at most a week. It goes to the
 working day with the fewest of the item's siblings, and then with the fewest reviews. Items that are
-set aside don't count.
+set aside don't count. With days off, an item at the maximum has a range of its own, as above.
 
 The queue has learning steps first, then long-term reviews by days late ÷ interval, and then new
 items. So after an absence, the items most at risk come first, the rest wait with their true due
@@ -180,15 +180,16 @@ Grades and due dates:
   what `preview` said.
 - A review changes the step, the ease and the interval as described above and in NOTES.md.
 - A failed item is due again by the end of the day. Passing a long-term review makes the interval
-  longer, unless it has already reached the maximum, which with days off can be six days short of it.
+  longer, unless it has already reached the maximum. With days off and a maximum of 14 or more, that
+  includes the six intervals under it, and a pass then gives one of those or the maximum.
 - However late it is, a pass gives an interval of at most five times the old one, plus seven weeks.
 - A nudge stays in its range, and within the maximum interval. It takes the working day with the
   fewest siblings, and then the fewest reviews. If the whole range is off, it chooses among those
   days in the same way.
 - No review gives a long-term due date on a day off. That each weekday's name, such as `:saturday`,
   goes with the right dates is only tested.
-- A long-term review is due on the day that its interval ends. If that's a day off, it's due on the
-  last working day before. If that would be today or earlier, it's due on the first working day
+- A review makes a long-term item due on the day that its interval ends. If that's a day off, it's due
+  on the last working day before. If that would be today or earlier, it's due on the first working day
   after, which can be further off than the maximum interval.
 - Changing the days off moves no due date.
 
