@@ -5,28 +5,23 @@ None.
 
 ## Rules that must always hold
 1. From the same state, a better grade never brings an item back sooner.
-2. I never get two siblings in long-term review on the same day.
-3. I never get more than my daily limits, however long I've been away.
-4. An item that's postponed keeps its true due date.
+2. I never get two siblings in long-term review on the same day, whatever I set aside, bring back or
+   bring forward.
+3. I never get more than my daily limits, however long I've been away, and whatever I set aside,
+   bring back or bring forward.
+4. Only an item's own review, or bringing it forward, moves its due date, and bringing it forward
+   never makes it later. So it keeps its true due date if it's postponed, or if I change my days off.
 5. The items that are most overdue for their interval come first.
 6. Nothing that's due is dropped: it's in the queue, it's postponed by rule 2 or 3, or it's in the
    list of items that are set aside.
 7. An item that's set aside is never offered or reviewed, is always in that list, and keeps its
    schedule until I bring it back.
 8. Nothing is set aside unless I ask, or it passes its last step at or over my lapse limit.
-9. No setting aside or bringing back gets me past a daily limit, or two long-term siblings on one
-   day.
-10. No review gives an item a long-term due date on one of my days off.
-11. Changing my days off moves no due date that's already set.
-12. With no days off, every answer is what it was before there was such a setting, except that a pass
-    now counts only so many days late.
-13. Apart from an item's own review, only bringing it forward moves its due date.
-14. Bringing items forward never makes one due later, and never gets me past a daily limit, or two
-    long-term siblings on one day.
-15. No save loads with an item's schedule replaced by a default.
+9. No review gives an item a long-term due date on one of my days off.
+10. No save loads with an item's schedule replaced by a default.
 
-In rules 2, 3, 9 and 14, a day is one of my dates, as `date_at` gives it, and they're counted from its
-log. If I forget a day's log and then set my clock back to that day, it starts afresh.
+In rules 2 and 3, a day is one of my dates, as `date_at` gives it, and they're counted from its log.
+If I forget a day's log and then set my clock back to that day, it starts afresh.
 
 ## Other rules
 - The daily limit counts the different items reviewed in a day, whether they're new, in learning or
@@ -120,5 +115,5 @@ Days off:
   however busy that is, and even if a sibling is due then. Days late count from the date it's given.
 - A due date never moves to today or earlier, which would bring a pass back sooner than a failure
   (rule 1). It then goes to the first working day after, even if that's further off than my maximum
-  interval (rule 10). So with weekends off, an item that's learned on Friday is due on Monday.
+  interval (rule 9). So with weekends off, an item that's learned on Friday is due on Monday.
 - Learning steps aren't moved. On a day off, the queue, the limits and reviews work as on any other.
