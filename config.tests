@@ -1,13 +1,13 @@
 import time { Date }
-import ./helpers { at, date }
+import ./helpers { at, date, march, working_on }
 
 test "a day begins at the chosen hour of local time" {
   new_york = Settings { day_start_hour: 4, utc_offset_minutes: -300 }
-  expect new_york.day_of(at("2027-03-02 08:59")) == date("2027-03-01").day_number()
-  expect new_york.day_of(at("2027-03-02 09:00")) == date("2027-03-02").day_number()
+  expect new_york.day_of(march(2, "08:59")) == date("2027-03-01").day_number()
+  expect new_york.day_of(march(2)) == date("2027-03-02").day_number()
 
   delhi = Settings { utc_offset_minutes: 330 }
-  expect delhi.start_of(date("2027-03-02").day_number()) == at("2027-03-01 18:30")
+  expect delhi.start_of(date("2027-03-02").day_number()) == march(1, "18:30")
 }
 
 test "days before 1970 are whole days too" {
@@ -30,8 +30,7 @@ test "there has to be a step, and steps can't get shorter" {
 
 test "any days can be off, short of all seven" {
   expect DaysOff.of(Set()) is not none
-  working = each(Weekday.all)
-  expect DaysOff.of(Set.of(Weekday.all.filter(day => day != working))) is not none
+  expect DaysOff.of(working_on(each(Weekday.all)).days_off) is not none
   expect DaysOff.of(Set.of(Weekday.all)) is none
 }
 

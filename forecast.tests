@@ -1,4 +1,4 @@
-import ./helpers { date, due_on }
+import ./helpers { date, due_on, weekends_off }
 
 test slack {
   1      => 0
@@ -39,7 +39,7 @@ test "a nudge passes over days off, unless it has no other choice" {
   }
 
   expect forecast.nudge(0, 10, 1, Settings { days_off: Set.of([:saturday]) }) == 10
-  expect forecast.nudge(0, 10, 1, Settings { days_off: Set.of([:saturday, :sunday]) }) == 11
+  expect forecast.nudge(0, 10, 1, weekends_off()) == 11
   expect forecast.nudge(0, 10, 1, Settings { days_off: Set.of([:saturday, :sunday, :monday]) }) == 9
 }
 

@@ -1,8 +1,8 @@
-import ./helpers { at, date, due_on, on_step }
+import ./helpers { date, due_on, march, on_step }
 
 // Returns the order of these items at 09:00 on 2027-03-01.
 fn order_of(take items: List<(Text, Item)>) -> List<Text> {
-  now = Now { moment: at("2027-03-01 09:00"), day: date("2027-03-01").day_number() }
+  now = Now { moment: march(1), day: date("2027-03-01").day_number() }
   most_urgent_first(Map.of_pairs(items), now)
 }
 
@@ -34,8 +34,8 @@ test "learning steps come first, and new items last" {
     ("new z", Item {}),
     ("new a", Item {}),
     ("overdue", due_on("2020-01-01", 1)),
-    ("step due now", on_step(0, "2027-03-01 09:00")),
-    ("step due earlier", on_step(1, "2027-03-01 08:00")),
-    ("step not due", on_step(0, "2027-03-01 09:01")),
+    ("step due now", on_step(0, march(1))),
+    ("step due earlier", on_step(1, march(1, "08:00"))),
+    ("step not due", on_step(0, march(1, "09:01"))),
   ]) == ["step due earlier", "step due now", "overdue", "new z", "new a"]
 }

@@ -1,90 +1,84 @@
 import ./config { Weekday }
-import ./helpers { at, due_on, on_step }
-
-fn reviewed(item: Item, grade: Grade, when: Str, settings: Settings = Settings {}) -> Item {
-  day = settings.day_of(at(when)) else panic("tests use ordinary dates")
-  now = Now { moment: at(when), day }
-  Scheduler { now, settings, forecast: Forecast {} }.after_review(item, grade)
-}
+import ./helpers { at, due_on, march, on_step, reviewed, working_on }
 
 test "easy moves on a step, hard repeats it and failed starts again" {
   settings = Settings { step_minutes: [1, 10, 60] }
-  item = on_step(1, "2027-03-01 09:00")
-  expect reviewed(item, :failed, "2027-03-01 09:00", settings) == on_step(0, "2027-03-01 09:01")
-  expect reviewed(item, :hard, "2027-03-01 09:00", settings) == on_step(1, "2027-03-01 09:10")
-  expect reviewed(item, :easy, "2027-03-01 09:00", settings) == on_step(2, "2027-03-01 10:00")
+  item = on_step(1, march(1))
+  expect reviewed(item, :failed, march(1), settings) == on_step(0, march(1, "09:01"))
+  expect reviewed(item, :hard, march(1), settings) == on_step(1, march(1, "09:10"))
+  expect reviewed(item, :easy, march(1), settings) == on_step(2, march(1, "10:00"))
 }
 
 test "a new item starts on the first step, and is due the day after it passes the last" {
-  expect reviewed(Item {}, :hard, "2027-03-01 09:00") == on_step(0, "2027-03-01 09:01")
-  learning = reviewed(Item {}, :easy, "2027-03-01 09:00")
-  expect learning == on_step(1, "2027-03-01 09:10")
-  expect reviewed(learning, :easy, "2027-03-01 09:10") == due_on("2027-03-02", 1)
+  expect reviewed(Item {}, :hard, march(1)) == on_step(0, march(1, "09:01"))
+  learning = reviewed(Item {}, :easy, march(1))
+  expect learning == on_step(1, march(1, "09:10"))
+  expect reviewed(learning, :easy, march(1, "09:10")) == due_on("2027-03-02", 1)
 }
 
 test "a step just before midnight doesn't outlast a one-day interval" {
-  item = on_step(1, "2027-03-01 23:55")
-  expect reviewed(item, :hard, "2027-03-01 23:55") == on_step(1, "2027-03-02 00:00")
-  expect reviewed(item, :easy, "2027-03-01 23:55") == due_on("2027-03-02", 1)
+  item = on_step(1, march(1, "23:55"))
+  expect reviewed(item, :hard, march(1, "23:55")) == on_step(1, march(2, "00:00"))
+  expect reviewed(item, :easy, march(1, "23:55")) == due_on("2027-03-02", 1)
 }
 
 test "an item on a step that has been removed is on the last one" {
-  item = on_step(5, "2027-03-01 09:00")
-  expect reviewed(item, :hard, "2027-03-01 09:00") == on_step(1, "2027-03-01 09:10")
-  expect reviewed(item, :easy, "2027-03-01 09:00") == due_on("2027-03-02", 1)
+  item = on_step(5, march(1))
+  expect reviewed(item, :hard, march(1)) == on_step(1, march(1, "09:10"))
+  expect reviewed(item, :easy, march(1)) == due_on("2027-03-02", 1)
 }
 
 test "hard grows an interval a little, and easy by the item's ease" {
   item = due_on("2027-03-01", 10)
-  expect reviewed(item, :hard, "2027-03-01 09:00") == Item { ..due_on("2027-03-13", 12), ease: 235 }
-  expect reviewed(item, :easy, "2027-03-01 09:00") == Item { ..due_on("2027-03-26", 25), ease: 255 }
+  expect reviewed(item, :hard, march(1)) == Item { ..due_on("2027-03-13", 12), ease: 235 }
+  expect reviewed(item, :easy, march(1)) == Item { ..due_on("2027-03-26", 25), ease: 255 }
 }
 
 test "the shortest interval grows too" {
   item = due_on("2027-03-01", 1)
-  expect reviewed(item, :hard, "2027-03-01 09:00").stage == due_on("2027-03-03", 2).stage
-  expect reviewed(item, :easy, "2027-03-01 09:00").stage == due_on("2027-03-04", 3).stage
+  expect reviewed(item, :hard, march(1)).stage == due_on("2027-03-03", 2).stage
+  expect reviewed(item, :easy, march(1)).stage == due_on("2027-03-04", 3).stage
 }
 
 test "an item that's recalled late gets credit for the delay" {
   item = due_on("2027-02-09", 10)
-  expect reviewed(item, :hard, "2027-03-01 09:00").stage == due_on("2027-03-19", 18).stage
-  expect reviewed(item, :easy, "2027-03-01 09:00").stage == due_on("2027-04-20", 50).stage
+  expect reviewed(item, :hard, march(1)).stage == due_on("2027-03-19", 18).stage
+  expect reviewed(item, :easy, march(1)).stage == due_on("2027-04-20", 50).stage
 }
 
 test "a short interval gets credit for 30 days late, and no more" {
   (due, interval) = each(("2027-01-31", 60), ("2027-01-30", 62), ("2027-01-28", 62))
-  after = reviewed(due_on(due, 10), :easy, "2027-03-01 09:00")
+  after = reviewed(due_on(due, 10), :easy, march(1))
   expect after.stage is :long_term(next) and next.interval == interval
 }
 
 test "a forgotten item is learned again, and resumes at a quarter of its interval" {
-  var item = reviewed(due_on("2027-03-01", 40), :failed, "2027-03-01 09:00")
-  expect item == Item { ..on_step(0, "2027-03-01 09:01", 10), ease: 230, lapses: 1 }
-  item = reviewed(reviewed(item, :easy, "2027-03-01 09:01"), :easy, "2027-03-01 09:11")
+  var item = reviewed(due_on("2027-03-01", 40), :failed, march(1))
+  expect item == Item { ..on_step(0, march(1, "09:01"), 10), ease: 230, lapses: 1 }
+  item = reviewed(reviewed(item, :easy, march(1, "09:01")), :easy, march(1, "09:11"))
   expect item == Item { ..due_on("2027-03-11", 10), ease: 230, lapses: 1 }
 }
 
 test "no learning step changes the ease, or the interval that a forgotten item resumes at" {
-  item = Item { ..on_step(each(0, 1), "2027-03-01 09:00", 10), ease: 230 }
-  after = reviewed(item, each(Grade.all), "2027-03-01 09:00", Settings { step_minutes: [1, 5, 10] })
+  item = Item { ..on_step(each(0, 1), march(1), 10), ease: 230 }
+  after = reviewed(item, each(Grade.all), march(1), Settings { step_minutes: [1, 5, 10] })
   expect after.stage is :learning(Learning { interval: 10, .. }) and after.ease == 230
 }
 
 test "ease stays between 130% and 300%" {
   item = due_on("2027-03-01", 10)
-  expect reviewed(Item { ..item, ease: 135 }, :failed, "2027-03-01 09:00").ease == 130
-  expect reviewed(Item { ..item, ease: 298 }, :easy, "2027-03-01 09:00").ease == 300
+  expect reviewed(Item { ..item, ease: 135 }, :failed, march(1)).ease == 130
+  expect reviewed(Item { ..item, ease: 298 }, :easy, march(1)).ease == 300
 }
 
 test "no interval is longer than the user's maximum" {
-  item = each(due_on("2027-03-01", 400), on_step(1, "2027-03-01 09:00", 100))
-  after = reviewed(item, :easy, "2027-03-01 09:00", Settings { max_interval_days: 2 })
+  item = each(due_on("2027-03-01", 400), on_step(1, march(1), 100))
+  after = reviewed(item, :easy, march(1), Settings { max_interval_days: 2 })
   expect after.stage == due_on("2027-03-03", 2).stage
 }
 
 test "the longest delay, on the last day, still gives a date" {
-  after = reviewed(due_on("0001-01-01", 36_500), :easy, "9899-12-31 23:59")
+  after = reviewed(due_on("0001-01-01", 36_500), :easy, at("9899-12-31 23:59"))
   expect after.stage == due_on("9999-12-07", 36_500).stage
 }
 
@@ -121,12 +115,7 @@ test "an interval at the maximum is nudged back, and never past it" {
 }
 
 test "a relearned item is nudged too" {
-  expect nudged_interval(on_step(1, "1970-01-01 00:00", 10), :easy, [11]) == 11
-}
-
-// Only this day of the week is a working day.
-fn working_on(working: Weekday) -> Settings {
-  Settings { days_off: Set.of(Weekday.all.filter(day => day != working)) }
+  expect nudged_interval(on_step(1, at("1970-01-01 00:00"), 10), :easy, [11]) == 11
 }
 
 test "a date that can't be nudged off a day off moves back, or else on, and keeps its interval" {
@@ -141,13 +130,13 @@ test "a date that can't be nudged off a day off moves back, or else on, and keep
     (10, Weekday.saturday, "2027-03-06"),
   )
 
-  item = on_step(1, "2027-03-01 09:00", interval)
-  expect reviewed(item, :easy, "2027-03-01 09:00", working_on(working)) == due_on(due, interval)
+  item = on_step(1, march(1), interval)
+  expect reviewed(item, :easy, march(1), working_on(working)) == due_on(due, interval)
 }
 
 test "a date goes past the maximum interval if no working day comes sooner" {
   settings = Settings { ..working_on(:friday), max_interval_days: 2 }
-  after = reviewed(due_on("2027-03-01", 2), each(:hard, :easy), "2027-03-01 09:00", settings)
+  after = reviewed(due_on("2027-03-01", 2), each(:hard, :easy), march(1), settings)
   expect after.stage == due_on("2027-03-05", 2).stage
 }
 
@@ -157,17 +146,16 @@ test "the last week is shared out from a maximum of 14, and only by a long-term 
     (14, due_on("2027-03-01", 8), 9),
     (14, due_on("2027-03-01", 400), 9),
     (14, due_on("2027-03-01", 7), 14),
-    (14, on_step(1, "2027-03-01 09:00", 14), 14),
+    (14, on_step(1, march(1), 14), 14),
     (13, due_on("2027-03-01", 13), 13),
   )
 
   settings = Settings { ..working_on(:wednesday), max_interval_days }
-  expect reviewed(item, :easy, "2027-03-01 09:00", settings).stage
-    == due_on("2027-03-10", interval).stage
+  expect reviewed(item, :easy, march(1), settings).stage == due_on("2027-03-10", interval).stage
 }
 
 test "a learning step isn't moved, even if it ends as a day off begins" {
-  item = on_step(1, "2027-03-01 23:55")
-  expect reviewed(item, :hard, "2027-03-01 23:55", working_on(:monday))
-    == on_step(1, "2027-03-02 00:00")
+  item = on_step(1, march(1, "23:55"))
+  expect reviewed(item, :hard, march(1, "23:55"), working_on(:monday))
+    == on_step(1, march(2, "00:00"))
 }

@@ -1,5 +1,7 @@
 import json
-import ./helpers { at, date, due_on, on_step }
+import ./helpers {
+  at, date, deck_with_siblings, due_on, march, on_step, pass_steps, queue_of, weekends_off,
+}
 
 test "the default settings are those in the README" {
   expect Deck.new().settings == Settings {
@@ -43,19 +45,19 @@ test "a review schedules what its preview said" {
   var deck = Deck.new()
   deck.add("cat")
   expect deck.due("cat") is none
-  expect deck.preview("cat", :easy, at("2027-03-01 09:00")) == at("2027-03-01 09:10")
-  expect deck.review("cat", :easy, at("2027-03-01 09:00")) == at("2027-03-01 09:10")
-  expect deck.review("cat", :easy, at("2027-03-01 09:10")) == at("2027-03-02 00:00")
-  expect deck.due("cat") == at("2027-03-02 00:00")
+  expect deck.preview("cat", :easy, march(1)) == march(1, "09:10")
+  expect deck.review("cat", :easy, march(1)) == march(1, "09:10")
+  expect deck.review("cat", :easy, march(1, "09:10")) == march(2, "00:00")
+  expect deck.due("cat") == march(2, "00:00")
 }
 
 test "a review that's early, repeated, unknown or off the calendar is refused" {
   var deck = Deck.new()
   deck.add("cat")
-  _ = deck.review("cat", :easy, at("2027-03-01 09:00"))
-  expect deck.review("cat", :easy, at("2027-03-01 09:00")) fails :not_due
-  expect deck.review("cat", :easy, at("2027-03-01 09:09")) fails :not_due
-  expect deck.review("dog", :easy, at("2027-03-01 09:10")) fails :unknown_id
+  _ = deck.review("cat", :easy, march(1))
+  expect deck.review("cat", :easy, march(1)) fails :not_due
+  expect deck.review("cat", :easy, march(1, "09:09")) fails :not_due
+  expect deck.review("dog", :easy, march(1, "09:10")) fails :unknown_id
   expect deck.review("cat", :easy, at("9900-01-01 00:00")) fails :time_out_of_range
   expect deck.due("dog") fails :unknown_id
 }
@@ -63,12 +65,10 @@ test "a review that's early, repeated, unknown or off the calendar is refused" {
 test "items that are reviewed together are spread over the nearby days" {
   var deck = Deck.new(), counts = Map<Moment, Int>()
   for n in 0..70 { deck.items["{n}"] = due_on("2027-03-01", 12) }
-  for n in 0..70 {
-    counts.increment(deck.review("{n}", :easy, at("2027-03-01 09:00")))
-  }
+  for n in 0..70 { counts.increment(deck.review("{n}", :easy, march(1))) }
 
   expect counts.values() == [10, 10, 10, 10, 10, 10, 10]
-  expect counts.keys().min() == at("2027-03-28 00:00")
+  expect counts.keys().min() == march(28, "00:00")
 }
 
 test "a review steers away from a sibling's day, even to a busier one" {
@@ -76,7 +76,7 @@ test "a review steers away from a sibling's day, even to a busier one" {
   (item, grade) = each(
     (due_on("2027-03-01", 4), Grade.easy),
     (due_on("2027-02-25", 8), Grade.hard),
-    (on_step(1, "2027-03-01 09:00", 10), Grade.easy),
+    (on_step(1, march(1), 10), Grade.easy),
   )
 
   var deck = Deck.new()
@@ -84,50 +84,50 @@ test "a review steers away from a sibling's day, even to a busier one" {
   deck.items["back"] = due_on("2027-03-11", 20, "cat")
   deck.items["sound"] = due_on("2027-03-10", 20, "cat")
   for id in ["a", "b", "c"] { deck.items[id] = due_on("2027-03-12", 20, "dog") }
-  expect deck.review("front", grade, at("2027-03-01 09:00")) == at("2027-03-12 00:00")
+  expect deck.review("front", grade, march(1)) == march(12, "00:00")
 }
 
 test "a pass lengthens an interval that's just under the maximum, however busy that day is" {
   var deck = Deck.new(Settings { max_interval_days: 30 })
   deck.items["cat"] = due_on("2027-03-01", 29)
   for day in ["2027-03-29", "2027-03-30", "2027-03-31"] { deck.items[day] = due_on(day, 30) }
-  expect deck.review("cat", each(:hard, :easy), at("2027-03-01 09:00")) == at("2027-03-31 00:00")
+  expect deck.review("cat", each(:hard, :easy), march(1)) == march(31, "00:00")
 }
 
 test "with days off, a pass near the maximum may shorten an interval to reach a lighter day" {
-  var deck = Deck.new(Settings { max_interval_days: 30, days_off: Set.of([:saturday, :sunday]) })
+  var deck = Deck.new(Settings { ..weekends_off(), max_interval_days: 30 })
   deck.items["a"] = due_on("2027-03-05", 29)
   deck.items["b"] = due_on("2027-04-02", 30)
   grade = each(Grade.hard, Grade.easy)
 
   var without = copy deck
   without.set_settings(Settings { max_interval_days: 30 })
-  expect without.review("a", grade, at("2027-03-05 09:00")) == at("2027-04-04 00:00")
+  expect without.review("a", grade, march(5)) == at("2027-04-04 00:00")
 
-  _ = deck.review("a", grade, at("2027-03-05 09:00"))
+  _ = deck.review("a", grade, march(5))
   expect deck.items["a"].stage == due_on("2027-04-01", 27).stage
 }
 
 test "with days off, an interval has reached the maximum from six days short of it" {
-  (interval, due) = each((24, "2027-03-31"), (23, "2027-03-29"))
-  var deck = Deck.new(Settings { max_interval_days: 30, days_off: Set.of([:saturday, :sunday]) })
+  (interval, due) = each((24, 31), (23, 29))
+  var deck = Deck.new(Settings { ..weekends_off(), max_interval_days: 30 })
   deck.items["a"] = due_on("2027-03-01", interval)
-  expect deck.review("a", :hard, at("2027-03-01 09:00")) == at("{due} 00:00")
+  expect deck.review("a", :hard, march(1)) == march(due, "00:00")
 }
 
 test "an item that was learned while the clock said 1970 is seen again within weeks of a pass" {
   var deck = Deck.new()
   deck.add("a")
-  for clock in ["09:00", "09:10"] { _ = deck.review("a", :easy, at("1970-01-01 {clock}")) }
-  expect deck.preview("a", :hard, at("2027-03-01 09:00")) == at("2027-03-10 00:00")
-  expect deck.preview("a", :easy, at("2027-03-01 09:00")) == at("2027-04-10 00:00")
+  pass_steps(edit deck, "a", at("1970-01-01 09:00"))
+  expect deck.preview("a", :hard, march(1)) == march(10, "00:00")
+  expect deck.preview("a", :easy, march(1)) == at("2027-04-10 00:00")
 }
 
 test "an interval of over 30 days gets credit for as many days late as it has" {
   (grade, interval) = each((Grade.hard, 150), (Grade.easy, 375))
   var deck = Deck.new()
   deck.items["a"] = due_on("2027-03-01", 100)
-  _ = deck.review("a", grade, at("2027-03-01 09:00") + 24h * 300)
+  _ = deck.review("a", grade, march(1) + 24h * 300)
   expect deck.items["a"].stage is :long_term(next) and next.interval == interval
 }
 
@@ -135,27 +135,24 @@ test "the queue goes by all the days late, even those that a pass won't count" {
   var deck = Deck.new()
   deck.items["a year late"] = due_on("2026-03-01", 1)
   deck.items["ten years late"] = due_on("2017-03-01", 2)
-  expect deck.queue(at("2027-03-01 09:00")).ready == ["ten years late", "a year late"]
+  expect deck.queue(march(1)).ready == ["ten years late", "a year late"]
 }
 
-test "an empty deck has an empty queue" {
-  expect Deck.new().queue(at("2027-03-01 09:00"))
-    == Queue { ready: [], postponed: [], next_step: none }
-}
+test "an empty deck has an empty queue" { expect Deck.new().queue(march(1)) == queue_of([]) }
 
 test "the queue says when to come back for a learning step, if that's today" {
   var deck = Deck.new()
   for id in ["cat", "dog"] { deck.add(id) }
-  _ = deck.review("cat", :easy, at("2027-03-01 09:00"))
-  _ = deck.review("dog", :failed, at("2027-03-01 09:00"))
-  expect deck.queue(at("2027-03-01 09:00")).ready.is_empty()
-  expect deck.queue(at("2027-03-01 09:00")).next_step == at("2027-03-01 09:01")
-  expect deck.queue(at("2027-03-01 09:01")).ready == ["dog"]
-  expect deck.queue(at("2027-03-01 09:01")).next_step == at("2027-03-01 09:10")
+  _ = deck.review("cat", :easy, march(1))
+  _ = deck.review("dog", :failed, march(1))
+  expect deck.queue(march(1)).ready.is_empty()
+  expect deck.queue(march(1)).next_step == march(1, "09:01")
+  expect deck.queue(march(1, "09:01")).ready == ["dog"]
+  expect deck.queue(march(1, "09:01")).next_step == march(1, "09:10")
 
-  _ = deck.review("cat", :hard, at("2027-03-01 23:55"))
-  expect deck.queue(at("2027-03-01 23:55")).next_step is none
-  expect deck.queue(at("2027-03-02 00:00")).ready == ["dog", "cat"]
+  _ = deck.review("cat", :hard, march(1, "23:55"))
+  expect deck.queue(march(1, "23:55")).next_step is none
+  expect deck.queue(march(2, "00:00")).ready == ["dog", "cat"]
 }
 
 test "after a long absence, each day has the limit, and the rest keep their due dates" {
@@ -163,54 +160,53 @@ test "after a long absence, each day has the limit, and the rest keep their due 
   deck.add("new")
   for interval in reverse 1..=5 { deck.items["{interval}"] = due_on("2020-01-01", interval) }
 
-  today = deck.queue(at("2027-03-01 09:00"))
+  today = deck.queue(march(1))
   expect today.ready == ["1", "2"] and today.postponed == ["3", "4", "5"]
-  for id in today.ready { _ = deck.review(id, :easy, at("2027-03-01 09:00")) }
-  expect deck.queue(at("2027-03-01 23:59")).ready.is_empty()
-  expect deck.review("3", :easy, at("2027-03-01 23:59")) fails :daily_limit
+  for id in today.ready { _ = deck.review(id, :easy, march(1)) }
+  expect deck.queue(march(1, "23:59")).ready.is_empty()
+  expect deck.review("3", :easy, march(1, "23:59")) fails :daily_limit
   expect deck.due("3") == at("2020-01-01 00:00")
 
   // New items wait until the backlog leaves room for them.
-  expect deck.queue(at("2027-03-02 00:00")).ready == ["3", "4"]
-  for id in ["3", "4"] { _ = deck.review(id, :easy, at("2027-03-02 00:00")) }
-  expect deck.queue(at("2027-03-03 09:00")).ready == ["5", "new"]
+  expect deck.queue(march(2, "00:00")).ready == ["3", "4"]
+  for id in ["3", "4"] { _ = deck.review(id, :easy, march(2, "00:00")) }
+  expect deck.queue(march(3)).ready == ["5", "new"]
 }
 
 test "learning steps that were left unfinished count toward a later day's limit" {
   var deck = Deck.new(Settings { daily_limit: 2 })
-  for id in ["a", "b", "c"] { deck.items[id] = on_step(0, "2027-01-01 09:00") }
-  today = deck.queue(at("2027-03-01 09:00"))
+  for id in ["a", "b", "c"] { deck.items[id] = on_step(0, at("2027-01-01 09:00")) }
+  today = deck.queue(march(1))
   expect today.ready == ["a", "b"] and today.postponed == ["c"]
 }
 
 test "an item can finish its steps when the day is full, even if the limit is lowered" {
   var deck = Deck.new(Settings { daily_limit: 1 })
   for id in ["cat", "dog"] { deck.add(id) }
-  _ = deck.review("cat", :failed, at("2027-03-01 09:00"))
+  _ = deck.review("cat", :failed, march(1))
   deck.set_settings(Settings { daily_limit: each(0, 1) })
-  expect deck.queue(at("2027-03-01 09:01")).ready == ["cat"]
-  expect deck.review("cat", :easy, at("2027-03-01 09:01")) succeeds
+  expect deck.queue(march(1, "09:01")).ready == ["cat"]
+  expect deck.review("cat", :easy, march(1, "09:01")) succeeds
 }
 
 test "new items have their own limit, which removing them doesn't reset" {
   var deck = Deck.new(Settings { new_limit: 2 })
   for id in ["a", "b", "c"] { deck.add(id) }
-  expect deck.queue(at("2027-03-01 09:00"))
-    == Queue { ready: ["a", "b"], postponed: [], next_step: none }
+  expect deck.queue(march(1)) == queue_of(["a", "b"])
 
-  for id in ["a", "b"] { _ = deck.review(id, :easy, at("2027-03-01 09:00")) }
+  for id in ["a", "b"] { _ = deck.review(id, :easy, march(1)) }
   deck.remove(["a", "b"])
-  expect deck.review("c", :easy, at("2027-03-01 09:00")) fails :new_limit
-  expect deck.queue(at("2027-03-02 09:00")).ready == ["c"]
+  expect deck.review("c", :easy, march(1)) fails :new_limit
+  expect deck.queue(march(2)).ready == ["c"]
 }
 
 test "a clock that jumps far ahead and back neither resets the limit nor blocks the deck" {
   var deck = Deck.new(Settings { daily_limit: 1 })
   for id in ["a", "b", "c"] { deck.add(id) }
-  _ = deck.review("a", :easy, at("2027-03-01 09:00"))
+  _ = deck.review("a", :easy, march(1))
   _ = deck.review("b", :easy, at("2099-01-01 09:00"))
-  expect deck.review("c", :easy, at("2027-03-01 09:05")) fails :daily_limit
-  expect deck.review("c", :easy, at("2027-03-02 09:00")) succeeds
+  expect deck.review("c", :easy, march(1, "09:05")) fails :daily_limit
+  expect deck.review("c", :easy, march(2)) succeeds
 }
 
 test "the user's date follows their time zone and start of day, and finds that day's log" {
@@ -238,7 +234,7 @@ test "a time that's off the calendar has no date and no queue" {
 test "old logs can be forgotten" {
   var deck = Deck.new()
   deck.add("cat")
-  for day in ["2027-03-01", "2027-03-02"] { _ = deck.review("cat", :hard, at("{day} 09:00")) }
+  for day in [1, 2] { _ = deck.review("cat", :hard, march(day)) }
   expect deck.log(date("2027-03-01")).new == Set.of(["cat"])
   deck.forget_logs_before(date("2027-03-02"))
   expect deck.log(date("2027-03-01")) == DayLog {}
@@ -247,11 +243,11 @@ test "old logs can be forgotten" {
 
 test "forgetting last week's logs leaves today's limit and sibling turns" {
   var deck = deck_with_siblings(Settings { daily_limit: 1 })
-  _ = deck.review("back", :easy, at("2027-03-01 09:00"))
-  _ = deck.review("other", :easy, at("2027-03-02 09:00"))
+  _ = deck.review("back", :easy, march(1))
+  _ = deck.review("other", :easy, march(2))
   deck.forget_logs_before(date("2027-02-22"))
-  expect deck.review("front", :easy, at("2027-03-01 09:01")) fails :sibling_reviewed
-  expect deck.review("front", :easy, at("2027-03-02 09:01")) fails :daily_limit
+  expect deck.review("front", :easy, march(1, "09:01")) fails :sibling_reviewed
+  expect deck.review("front", :easy, march(2, "09:01")) fails :daily_limit
 }
 
 test "forgetting the logs before the UTC date doesn't reopen the user's day" {
@@ -269,37 +265,37 @@ test "forgetting the logs before the UTC date doesn't reopen the user's day" {
 
 test "forgetting every log doesn't give a sibling a second turn today" {
   var deck = deck_with_siblings()
-  _ = deck.review("other", :easy, at("2027-03-01 09:00"))
-  _ = deck.review("back", :easy, at("2027-03-02 09:00"))
+  _ = deck.review("other", :easy, march(1))
+  _ = deck.review("back", :easy, march(2))
   deck.forget_logs_before(date("9999-12-31"))
   expect deck.log(date("2027-03-01")) == DayLog {}
-  expect deck.review("front", :easy, at("2027-03-02 09:01")) fails :sibling_reviewed
+  expect deck.review("front", :easy, march(2, "09:01")) fails :sibling_reviewed
 }
 
 // This test and the next show the two ways in which NOTES.md lets a user get a second day's
 // reviews.
 test "a day starts afresh if its log is forgotten while the clock is wrongly ahead" {
   var deck = deck_with_siblings(Settings { daily_limit: 1 })
-  _ = deck.review("back", :easy, at("2027-03-01 09:00"))
+  _ = deck.review("back", :easy, march(1))
   _ = deck.review("other", :easy, at("2027-04-01 09:00"))
   deck.forget_logs_before(deck.date_at(at("2027-04-01 09:00") - 24h * 7))
-  expect deck.queue(at("2027-03-01 09:05")).ready == ["front"]
+  expect deck.queue(march(1, "09:05")).ready == ["front"]
 }
 
 test "settings that move the user to another date give them that date's places and turns" {
   var deck = deck_with_siblings(Settings { daily_limit: 1 })
-  _ = deck.review("back", :easy, at("2027-03-01 01:00"))
+  _ = deck.review("back", :easy, march(1, "01:00"))
   deck.set_settings(Settings { daily_limit: 1, day_start_hour: 4 })
-  expect deck.review("front", :easy, at("2027-03-01 01:01")) succeeds
+  expect deck.review("front", :easy, march(1, "01:01")) succeeds
 
   // The first date is still full when it comes round again.
-  expect deck.review("other", :easy, at("2027-03-01 04:00")) fails :daily_limit
+  expect deck.review("other", :easy, march(1, "04:00")) fails :daily_limit
 }
 
 test "forgetting logs, regrouping and new settings leave the items as they were" {
   var deck = Deck.new()
   deck.add("new")
-  deck.items["learning"] = Item { ..on_step(1, "2027-03-01 09:00", 10), ease: 180 }
+  deck.items["learning"] = Item { ..on_step(1, march(1), 10), ease: 180 }
   deck.items["long-term"] = Item { ..due_on("2027-03-01", 10), ease: 290 }
   before = deck.items.entry_list()
 
@@ -313,81 +309,72 @@ test "forgetting logs, regrouping and new settings leave the items as they were"
   }
 }
 
-// On 2027-03-01, "back" is the most overdue, and is a sibling of "front".
-fn deck_with_siblings(take settings: Settings = Settings {}) -> Deck {
-  var deck = Deck.new(settings)
-  deck.items["front"] = due_on("2027-02-27", 10, "cat")
-  deck.items["back"] = due_on("2027-02-25", 10, "cat")
-  deck.items["other"] = due_on("2027-03-01", 10)
-  deck
-}
-
 test "the more overdue sibling goes first, and the other waits without using a place" {
-  today = deck_with_siblings(Settings { daily_limit: 2 }).queue(at("2027-03-01 09:00"))
+  today = deck_with_siblings(Settings { daily_limit: 2 }).queue(march(1))
   expect today.ready == ["back", "other"] and today.postponed == ["front"]
 }
 
 test "a sibling waits all day, whatever grade the other got, and keeps its due date" {
   var deck = deck_with_siblings()
-  _ = deck.review("back", each(Grade.all), at("2027-03-01 09:00"))
-  expect deck.queue(at("2027-03-01 23:59")).postponed == ["front"]
-  expect deck.review("front", :easy, at("2027-03-01 23:59")) fails :sibling_reviewed
+  _ = deck.review("back", each(Grade.all), march(1))
+  expect deck.queue(march(1, "23:59")).postponed == ["front"]
+  expect deck.review("front", :easy, march(1, "23:59")) fails :sibling_reviewed
   expect deck.due("front") == at("2027-02-27 00:00")
-  expect deck.queue(at("2027-03-02 00:00")).ready.has("front")
+  expect deck.queue(march(2, "00:00")).ready.has("front")
 }
 
 test "a sibling still waits if the one that was reviewed is removed" {
   var deck = deck_with_siblings()
-  _ = deck.review("back", :easy, at("2027-03-01 09:00"))
+  _ = deck.review("back", :easy, march(1))
   deck.remove(["back"])
-  expect deck.queue(at("2027-03-01 09:01")).postponed == ["front"]
+  expect deck.queue(march(1, "09:01")).postponed == ["front"]
 }
 
 test "an item that becomes a sibling partway through the day waits too" {
   var deck = deck_with_siblings()
-  _ = deck.review("other", :easy, at("2027-03-01 09:00"))
+  _ = deck.review("other", :easy, march(1))
   deck.set_group("other", "cat")
-  expect deck.queue(at("2027-03-01 09:01")).postponed == ["back", "front"]
+  expect deck.queue(march(1, "09:01")).postponed == ["back", "front"]
 }
 
 test "a sibling still waits if their group is renamed, and then the reviewed one leaves it" {
   var deck = deck_with_siblings()
-  _ = deck.review("back", :easy, at("2027-03-01 09:00"))
+  _ = deck.review("back", :easy, march(1))
   for id in ["back", "front"] { deck.set_group(id, "feline") }
   if each(true, false) { deck.remove(["back"]) } else { deck.set_group("back", none) }
-  expect deck.queue(at("2027-03-01 09:01")).postponed == ["front"]
-  expect deck.review("front", :easy, at("2027-03-01 09:01")) fails :sibling_reviewed
-  expect deck.queue(at("2027-03-02 00:00")).ready.has("front")
+  expect deck.queue(march(1, "09:01")).postponed == ["front"]
+  expect deck.review("front", :easy, march(1, "09:01")) fails :sibling_reviewed
+  expect deck.queue(march(2, "00:00")).ready.has("front")
 }
 
 test "an id that had a long-term review, and is added again, uses its new group's turn" {
   var deck = deck_with_siblings()
-  _ = deck.review("other", :easy, at("2027-03-01 09:00"))
+  _ = deck.review("other", :easy, march(1))
   deck.remove(["other"])
   deck.add("other", "cat")
-  expect deck.queue(at("2027-03-01 09:01")).postponed == ["back", "front"]
+  expect deck.queue(march(1, "09:01")).postponed == ["back", "front"]
 }
 
 test "new and learning siblings can share a day with any other" {
   var deck = deck_with_siblings()
   deck.add("sound", "cat")
-  deck.items["picture"] = Item { ..on_step(0, "2027-03-01 08:00"), group: "cat" }
-  ready = deck.queue(at("2027-03-01 09:00")).ready
+  deck.items["picture"] = Item { ..on_step(0, march(1, "08:00")), group: "cat" }
+  ready = deck.queue(march(1)).ready
   expect ready == ["picture", "back", "other", "sound"]
-  for id in ready { _ = deck.review(id, :hard, at("2027-03-01 09:00")) }
+  for id in ready { _ = deck.review(id, :hard, march(1)) }
 }
 
 test "a saved deck remembers the day's reviews" {
   var deck = deck_with_siblings(Settings { daily_limit: 2 })
   deck.add("new")
-  _ = deck.review("back", :easy, at("2027-03-01 09:00"))
-  _ = deck.review("new", :easy, at("2027-03-01 09:00"))
+  _ = deck.review("back", :easy, march(1))
+  _ = deck.review("new", :easy, march(1))
 
   var loaded = json.decode<Deck>(json.encode(deck))
   expect json.encode(loaded) == json.encode(deck)
-  expect loaded.review("front", :easy, at("2027-03-01 09:10")) fails :sibling_reviewed
-  expect loaded.review("other", :easy, at("2027-03-01 09:10")) fails :daily_limit
-  expect loaded.review("new", :easy, at("2027-03-01 09:10")) == at("2027-03-02 00:00")
+  expect loaded.review("front", :easy, march(1, "09:10")) fails :sibling_reviewed
+  expect loaded.review("other", :easy, march(1, "09:10")) fails :daily_limit
+  expect loaded.review("new", :easy, march(1, "09:10")) == march(2, "00:00")
 }
 
 test "a deck that an earlier version saved still means the same" {
@@ -410,13 +397,12 @@ test "a deck that an earlier version saved still means the same" {
 
   expect deck.items.values() == [
     Item { ..due_on("2027-02-27", 10, "cat"), ease: 235 },
-    Item { ..on_step(1, "2027-03-01 15:00", 3), ease: 180 },
+    Item { ..on_step(1, march(1, "15:00"), 3), ease: 180 },
     Item {},
   ]
 
-  expect deck.queue(at("2027-03-01 15:00"))
-    == Queue { ready: ["y"], postponed: ["z"], next_step: none }
-  expect deck.preview("z", :easy, at("2027-03-01 15:00")) fails :sibling_reviewed
+  expect deck.queue(march(1, "15:00")) == queue_of(["y"], ["z"])
+  expect deck.preview("z", :easy, march(1, "15:00")) fails :sibling_reviewed
 }
 
 test "a deck from before there were lapses has none, nothing set aside and no lapse limit" {
@@ -431,11 +417,10 @@ test "a deck from before there were lapses has none, nothing set aside and no la
     + `"2027-03-02":{"reviewed":["learning"],"new":[],"long_term":["learning"],"groups":[]}}}`
 
   deck = json.decode<Deck>(saved)
-  expect deck.queue(at("2027-03-02 09:01"))
-    == Queue { ready: ["learning", "long-term", "new"], postponed: [], next_step: none }
+  expect deck.queue(march(2, "09:01")) == queue_of(["learning", "long-term", "new"])
   expect deck.due("new") is none
-  expect deck.due("learning") == at("2027-03-02 09:01")
-  expect deck.due("long-term") == at("2027-03-02 00:00")
+  expect deck.due("learning") == march(2, "09:01")
+  expect deck.due("long-term") == march(2, "00:00")
   expect deck.items.all((_, found) => found.lapses == 0)
   expect deck.list_set_aside().is_empty() and deck.settings.lapse_limit is none
 }

@@ -1,10 +1,6 @@
-// March 2027 begins on a Monday.
-
 import json
 import spacing { Deck, Queue, Settings }
-import ../helpers { due_on, learned, march }
-
-fn weekends_off() -> Settings { Settings { days_off: Set.of([:saturday, :sunday]) } }
+import ../helpers { due_on, learned, march, pass_steps, queue_of, weekends_off }
 
 test "a nudge passes over the weekend, in a deck that has been saved and loaded too" {
   var deck = learned(["a"], weekends_off(), day: 2)
@@ -58,7 +54,7 @@ test "an item that's learned on Friday is due on Monday, and is late only from t
 test "a weekday goes by the user's time zone and start of day" {
   var deck = Deck.new(Settings { ..weekends_off(), utc_offset_minutes: 600 })
   deck.add("a")
-  for clock in ["22:00", "22:10"] { _ = deck.review("a", :easy, march(2, clock)) }
+  pass_steps(edit deck, "a", march(2, "22:00"))
   expect deck.review("a", :hard, march(3, "22:00")) == march(4, "14:00")
 
   // The user's Thursday lasts until 10:00 on Friday.
@@ -84,7 +80,7 @@ test "giving up days off doesn't move a date back to where it would have been" {
 test "a day off has the usual queue and limits" {
   var deck = learned(["a", "b"], Settings { ..weekends_off(), daily_limit: 2 })
   for id in ["c", "d"] { deck.add(id) }
-  expect deck.queue(march(6)) == Queue { ready: ["a", "b"], postponed: [], next_step: none }
+  expect deck.queue(march(6)) == queue_of(["a", "b"])
   for id in ["a", "c"] { _ = deck.review(id, :easy, march(6)) }
   expect deck.queue(march(6)) == Queue { ready: [], postponed: ["b"], next_step: march(6, "09:10") }
   expect deck.review("b", :easy, march(6)) fails :daily_limit
@@ -93,7 +89,7 @@ test "a day off has the usual queue and limits" {
 test "a stubborn item's due date is on a working day too" {
   var deck = learned(["a"], Settings { ..weekends_off(), lapse_limit: 1 }, day: 4)
   _ = deck.review("a", :failed, march(5))
-  for clock in ["09:01", "09:11"] { _ = deck.review("a", :easy, march(5, clock)) }
+  pass_steps(edit deck, "a", march(5, "09:01"))
   expect deck.list_set_aside() == ["a"] and deck.due("a") == march(8, "00:00")
 }
 
@@ -122,6 +118,6 @@ test "a deck from before there were days off has none, and the same queue and du
 
   deck = json.decode<Deck>(saved)
   expect deck.settings.days_off.is_empty()
-  expect deck.queue(march(6)) == Queue { ready: ["b", "a", "c"], postponed: [], next_step: none }
+  expect deck.queue(march(6)) == queue_of(["b", "a", "c"])
   expect deck.due("a") == march(6, "00:00") and deck.due("b") == march(3, "00:00")
 }

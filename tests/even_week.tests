@@ -1,7 +1,7 @@
 // Follows someone who rechecks records on every working day, and always passes them.
 
 import spacing { DaysOff, Deck, Settings, Weekday }
-import ../helpers { march }
+import ../helpers { march, weekends_off }
 
 // Starts on Monday the 1st, and returns each working day's mean reviews in the later half of the
 // weeks.
@@ -25,7 +25,7 @@ fn mean_reviews(settings: Settings, records: Size, weeks: Size) -> List<F64> {
 
 test "with weekends off, 500 records at the maximum are spread over all five weekdays" {
   (max_interval_days, least, most) = each((30, 24.0, 26.0), (23, 32.0, 35.0))
-  settings = Settings { max_interval_days, days_off: Set.of([:saturday, :sunday]) }
+  settings = Settings { ..weekends_off(), max_interval_days }
   means = mean_reviews(settings, records: 500, weeks: 104)
   expect means.size == 5 and means.all(mean => least <= mean <= most)
 }

@@ -1,6 +1,6 @@
 import json
 import spacing { Deck, Grade, Item, Queue, Settings }
-import ../helpers { at, learned, march }
+import ../helpers { at, learned, march, pass_steps, queue_of }
 
 // Reviews an item as soon as it's due, once with each of these grades.
 fn grade_when_due(edit deck: Deck, id: Str, grades: [Grade]) {
@@ -48,7 +48,7 @@ test "a lapse starts the row of passes again" {
 fn deck_with_stubborn_item() -> Deck {
   var deck = learned(["a"], Settings { lapse_limit: 2 })
   for clock in ["09:00", "09:01"] { _ = deck.review("a", :failed, march(2, clock)) }
-  for clock in ["09:02", "09:12"] { _ = deck.review("a", :easy, march(2, clock)) }
+  pass_steps(edit deck, "a", march(2, "09:02"))
   expect deck.items["a"].lapses == 1 and deck.items["a"].set_aside is none
 
   _ = deck.review("a", :failed, march(3))
@@ -62,7 +62,7 @@ fn deck_with_stubborn_item() -> Deck {
 test "an item that reaches the lapse limit is relearned, and then set aside as stubborn" {
   deck = deck_with_stubborn_item()
   expect deck.items["a"].set_aside is some(:stubborn) and deck.list_set_aside() == ["a"]
-  expect deck.queue(march(4)) == Queue { ready: [], postponed: [], next_step: none }
+  expect deck.queue(march(4)) == queue_of([])
 }
 
 test "a stubborn item stays so until it's brought back, with no lapses and its true due date" {
@@ -80,7 +80,7 @@ test "a stubborn item stays so until it's brought back, with no lapses and its t
 test "a stubborn item that's brought back after a year is seen again within weeks of a pass" {
   var deck = learned(["a"], Settings { lapse_limit: 1 })
   _ = deck.review("a", :failed, march(2))
-  for clock in ["09:01", "09:11"] { _ = deck.review("a", :easy, march(2, clock)) }
+  pass_steps(edit deck, "a", march(2, "09:01"))
   expect deck.items["a"].set_aside is some(:stubborn)
 
   deck.bring_back(["a"])

@@ -1,16 +1,6 @@
 import json
 import spacing { Deck, Item, Queue, Settings }
-import ../helpers { learned, march }
-
-fn queue_of(take ready: List<Text>, take postponed: List<Text> = []) -> Queue {
-  Queue { ready, postponed, next_step: none }
-}
-
-fn learned_siblings() -> Deck {
-  var deck = learned(["a", "b"])
-  for id in ["a", "b"] { deck.set_group(id, "cat") }
-  deck
-}
+import ../helpers { learned, learned_siblings, march, pass_steps, queue_of }
 
 test "an item that's set aside holds no sibling back, and waits for its turn once it's back" {
   var deck = learned_siblings()
@@ -50,7 +40,7 @@ test "an item that's set aside gives no next step, and the place that it used st
 test "an item that's set aside by hand keeps its lapses, and its passes toward clearing them" {
   var deck = learned(["a"])
   _ = deck.review("a", :failed, march(2))
-  for clock in ["09:01", "09:11"] { _ = deck.review("a", :easy, march(2, clock)) }
+  pass_steps(edit deck, "a", march(2, "09:01"))
   for day in [3, 5] { _ = deck.review("a", :hard, march(day)) }
   expect deck.items["a"].lapses == 1
   deck.set_aside(["a"])
