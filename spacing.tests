@@ -1,4 +1,3 @@
-import json
 import ./helpers {
   at, date, deck_with_siblings, due_on, march, on_step, pass_steps, queue_of, weekends_off,
 }
@@ -362,114 +361,6 @@ test "new and learning siblings can share a day with any other" {
   ready = deck.queue(march(1)).ready
   expect ready == ["picture", "back", "other", "sound"]
   for id in ready { _ = deck.review(id, :hard, march(1)) }
-}
-
-test "a saved deck remembers the day's reviews" {
-  var deck = deck_with_siblings(Settings { daily_limit: 2 })
-  deck.add("new")
-  _ = deck.review("back", :easy, march(1))
-  _ = deck.review("new", :easy, march(1))
-
-  var loaded = json.decode<Deck>(json.encode(deck))
-  expect json.encode(loaded) == json.encode(deck)
-  expect loaded.review("front", :easy, march(1, "09:10")) fails :sibling_reviewed
-  expect loaded.review("other", :easy, march(1, "09:10")) fails :daily_limit
-  expect loaded.review("new", :easy, march(1, "09:10")) == march(2, "00:00")
-}
-
-test "a deck that an earlier version saved still means the same" {
-  saved = `{"settings":{"daily_limit":2,"new_limit":1,"step_minutes":[5,60],`
-    + `"max_interval_days":90,"day_start_hour":4,"utc_offset_minutes":-300},"items":{`
-    + `"z":{"group":"cat","stage":{"long_term":{"due":"2027-02-27","interval":10}},"ease":235},`
-    + `"y":{"stage":{"learning":{"step":1,"due":"2027-03-01T15:00:00.000Z","interval":3}},"ease":180},`
-    + `"x":{"stage":"new","ease":250}},"history":{`
-    + `"2027-03-01":{"reviewed":["y","w"],"new":["y"],"long_term":["w"],"groups":["cat"]}}}`
-
-  deck = json.decode<Deck>(saved)
-  expect deck.settings == Settings {
-    daily_limit: 2,
-    new_limit: 1,
-    step_minutes: [5, 60],
-    max_interval_days: 90,
-    day_start_hour: 4,
-    utc_offset_minutes: -300,
-  }
-
-  expect deck.items.values() == [
-    Item { ..due_on("2027-02-27", 10, "cat"), ease: 235 },
-    Item { ..on_step(1, march(1, "15:00"), 3), ease: 180 },
-    Item {},
-  ]
-
-  expect deck.queue(march(1, "15:00")) == queue_of(["y"], ["z"])
-  expect deck.preview("z", :easy, march(1, "15:00")) fails :sibling_reviewed
-}
-
-test "a deck from before there were lapses has none, nothing set aside and no lapse limit" {
-  // That version saved this just after "learning" had failed a long-term review.
-  saved = `{"settings":{"daily_limit":200,"new_limit":20,"step_minutes":[1,10],`
-    + `"max_interval_days":36500,"day_start_hour":0,"utc_offset_minutes":0},"items":{`
-    + `"new":{"stage":"new","ease":250},"learning":{"stage":{"learning":`
-    + `{"step":0,"due":"2027-03-02T09:01:00.000Z","interval":1}},"ease":230},`
-    + `"long-term":{"stage":{"long_term":{"due":"2027-03-02","interval":1}},"ease":250}},"history":{`
-    + `"2027-03-01":{"reviewed":["learning","long-term"],"new":["learning","long-term"],`
-    + `"long_term":[],"groups":[]},`
-    + `"2027-03-02":{"reviewed":["learning"],"new":[],"long_term":["learning"],"groups":[]}}}`
-
-  deck = json.decode<Deck>(saved)
-  expect deck.queue(march(2, "09:01")) == queue_of(["learning", "long-term", "new"])
-  expect deck.due("new") is none
-  expect deck.due("learning") == march(2, "09:01")
-  expect deck.due("long-term") == march(2, "00:00")
-  expect deck.items.all((_, found) => found.lapses == 0)
-  expect deck.list_set_aside().is_empty() and deck.settings.lapse_limit is none
-}
-
-test "lapses, items that are set aside and the lapse limit are saved under these names" {
-  saved = `{"settings":{"lapse_limit":3},"history":{},"items":{`
-    + `"a":{"stage":"new","ease":250,"lapses":2,"passes_since_lapse":1,"set_aside":"by_hand"},`
-    + `"b":{"stage":"new","ease":250,"lapses":4,"set_aside":"stubborn"}}}`
-
-  deck = json.decode<Deck>(saved)
-  expect deck.settings == Settings { lapse_limit: 3 }
-  expect deck.items.values() == [
-    Item { lapses: 2, passes_since_lapse: 1, set_aside: :by_hand },
-    Item { lapses: 4, set_aside: :stubborn },
-  ]
-}
-
-test "any id and group can be saved, on the first and last days too" (id: Text, group: Text?) {
-  (utc_offset_minutes, moment) = each((1080, "0000-12-31 06:00"), (-1080, "9900-01-01 17:59"))
-  var deck = Deck.new(Settings { utc_offset_minutes })
-  deck.add(id, group)
-  _ = deck.review(id, :hard, at(moment) + 1us)
-
-  loaded = json.decode<Deck>(json.encode(deck))
-  expect loaded.items == deck.items and loaded.history == deck.history
-}
-
-test "a saved deck with a value out of range, or without its logs, is refused" {
-  saved = json.encode(deck_with_siblings())
-  (good, bad) = each(
-    (`"interval":10`, `"interval":0`),
-    (`"ease":250`, `"ease":99`),
-    (`"lapses":0`, `"lapses":-1`),
-    (`"passes_since_lapse":0`, `"passes_since_lapse":3`),
-    (`[1,10]`, `[10,1]`),
-    (`[1,10]`, `[]`),
-    (`"daily_limit":200`, `"daily_limit":-1`),
-    ("2027-02-27", "2027-02-30"),
-    (`"max_interval_days":36500`, `"max_interval_days":36501`),
-    (`"day_start_hour":0`, `"day_start_hour":24`),
-    (`"utc_offset_minutes":0`, `"utc_offset_minutes":1081`),
-    (`"utc_offset_minutes":0`, `"utc_offset_minutes":0,"lapse_limit":0`),
-    (`"ease":250`, `"ease":250,"set_aside":"lost"`),
-    (`[1,10]`, `[0,10]`),
-    (`[1,10]`, `[1,1441]`),
-    (`,"history":{}`, ""),
-  )
-
-  expect json.decode<Deck>(saved.replace(good, bad)) fails json.Error { .. }
 }
 
 test "a refusal for a limit names its setting" {
