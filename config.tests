@@ -1,5 +1,5 @@
 import time { Date }
-import ./helpers { at, date, march, working_on }
+import ./helpers { at, date, march }
 
 test "a day begins at the chosen hour of local time" {
   new_york = Settings { day_start_hour: 4, utc_offset_minutes: -300 }
@@ -26,12 +26,6 @@ test "there has to be a step, and steps can't get shorter" {
   expect Steps.of([5, 5, 60]) is not none
   expect Steps.of([]) is none
   expect Steps.of([10, 1]) is none
-}
-
-test "any days can be off, short of all seven" {
-  expect DaysOff.of(Set()) is not none
-  expect DaysOff.of(working_on(each(Weekday.all)).days_off) is not none
-  expect DaysOff.of(Set.of(Weekday.all)) is none
 }
 
 test "a day off is that day of every week, before 1970 too" (day: Day) {

@@ -1,5 +1,5 @@
 import ./config { Weekday }
-import ./helpers { at, due_on, march, on_step, reviewed, working_on }
+import ./helpers { at, due_on, march, on_step, reviewed }
 
 test "easy moves on a step, hard repeats it and failed starts again" {
   settings = Settings { step_minutes: [1, 10, 60] }
@@ -116,46 +116,4 @@ test "an interval at the maximum is nudged back, and never past it" {
 
 test "a relearned item is nudged too" {
   expect nudged_interval(on_step(1, at("1970-01-01 00:00"), 10), :easy, [11]) == 11
-}
-
-test "a date that can't be nudged off a day off moves back, or else on, and keeps its interval" {
-  // On Monday the 1st, these aim for the 2nd, the 3rd, the 4th to the 6th, and the 10th to the
-  // 12th.
-  (interval, working, due) = each(
-    (1, Weekday.monday, "2027-03-08"),
-    (1, Weekday.wednesday, "2027-03-03"),
-    (2, Weekday.tuesday, "2027-03-02"),
-    (4, Weekday.tuesday, "2027-03-02"),
-    (4, Weekday.monday, "2027-03-08"),
-    (10, Weekday.saturday, "2027-03-06"),
-  )
-
-  item = on_step(1, march(1), interval)
-  expect reviewed(item, :easy, march(1), working_on(working)) == due_on(due, interval)
-}
-
-test "a date goes past the maximum interval if no working day comes sooner" {
-  settings = Settings { ..working_on(:friday), max_interval_days: 2 }
-  after = reviewed(due_on("2027-03-01", 2), each(:hard, :easy), march(1), settings)
-  expect after.stage == due_on("2027-03-05", 2).stage
-}
-
-test "the last week is shared out from a maximum of 14, and only by a long-term pass" {
-  // On Monday the 1st, an ordinary nudge of 13 or 14 days can't reach Wednesday the 10th.
-  (max_interval_days, item, interval) = each(
-    (14, due_on("2027-03-01", 8), 9),
-    (14, due_on("2027-03-01", 400), 9),
-    (14, due_on("2027-03-01", 7), 14),
-    (14, on_step(1, march(1), 14), 14),
-    (13, due_on("2027-03-01", 13), 13),
-  )
-
-  settings = Settings { ..working_on(:wednesday), max_interval_days }
-  expect reviewed(item, :easy, march(1), settings).stage == due_on("2027-03-10", interval).stage
-}
-
-test "a learning step isn't moved, even if it ends as a day off begins" {
-  item = on_step(1, march(1, "23:55"))
-  expect reviewed(item, :hard, march(1, "23:55"), working_on(:monday))
-    == on_step(1, march(2, "00:00"))
 }

@@ -1,6 +1,4 @@
-import ./helpers {
-  at, date, deck_with_siblings, due_on, march, on_step, pass_steps, queue_of, weekends_off,
-}
+import ./helpers { at, date, deck_with_siblings, due_on, march, on_step, pass_steps, queue_of }
 
 test "the default settings are those in the README" {
   expect Deck.new().settings == Settings {
@@ -91,27 +89,6 @@ test "a pass lengthens an interval that's just under the maximum, however busy t
   deck.items["cat"] = due_on("2027-03-01", 29)
   for day in ["2027-03-29", "2027-03-30", "2027-03-31"] { deck.items[day] = due_on(day, 30) }
   expect deck.review("cat", each(:hard, :easy), march(1)) == march(31, "00:00")
-}
-
-test "with days off, a pass near the maximum may shorten an interval to reach a lighter day" {
-  var deck = Deck.new(Settings { ..weekends_off(), max_interval_days: 30 })
-  deck.items["a"] = due_on("2027-03-05", 29)
-  deck.items["b"] = due_on("2027-04-02", 30)
-  grade = each(Grade.hard, Grade.easy)
-
-  var without = copy deck
-  without.set_settings(Settings { max_interval_days: 30 })
-  expect without.review("a", grade, march(5)) == at("2027-04-04 00:00")
-
-  _ = deck.review("a", grade, march(5))
-  expect deck.items["a"].stage == due_on("2027-04-01", 27).stage
-}
-
-test "with days off, an interval has reached the maximum from six days short of it" {
-  (interval, due) = each((24, 31), (23, 29))
-  var deck = Deck.new(Settings { ..weekends_off(), max_interval_days: 30 })
-  deck.items["a"] = due_on("2027-03-01", interval)
-  expect deck.review("a", :hard, march(1)) == march(due, "00:00")
 }
 
 test "an item that was learned while the clock said 1970 is seen again within weeks of a pass" {

@@ -1,6 +1,11 @@
+// Days off. even_week.tests follows what they add up to over two years.
+
 import json
-import spacing { Deck, Queue, Settings }
-import ../helpers { due_on, learned, march, pass_steps, queue_of, weekends_off }
+import spacing { DaysOff, Deck, Grade, Queue, Settings, Weekday }
+import ../helpers {
+  at, deck_of, due_on, learned, march, on_step, pass_steps, queue_of, reviewed, weekends_off,
+  working_on,
+}
 
 test "a nudge passes over the weekend, in a deck that has been saved and loaded too" {
   var deck = learned(["a"], weekends_off(), day: 2)
@@ -91,4 +96,72 @@ test "a stubborn item's due date is on a working day too" {
   _ = deck.review("a", :failed, march(5))
   pass_steps(edit deck, "a", march(5, "09:01"))
   expect deck.list_set_aside() == ["a"] and deck.due("a") == march(8, "00:00")
+}
+
+test "any days can be off, short of all seven" {
+  expect DaysOff.of(Set()) is not none
+  expect DaysOff.of(working_on(each(Weekday.all)).days_off) is not none
+  expect DaysOff.of(Set.of(Weekday.all)) is none
+}
+
+test "a date that can't be nudged off a day off moves back, or else on, and keeps its interval" {
+  // On Monday the 1st, these aim for the 2nd, the 3rd, the 4th to the 6th, and the 10th to the
+  // 12th.
+  (interval, working, due) = each(
+    (1, Weekday.monday, "2027-03-08"),
+    (1, Weekday.wednesday, "2027-03-03"),
+    (2, Weekday.tuesday, "2027-03-02"),
+    (4, Weekday.tuesday, "2027-03-02"),
+    (4, Weekday.monday, "2027-03-08"),
+    (10, Weekday.saturday, "2027-03-06"),
+  )
+
+  item = on_step(1, march(1), interval)
+  expect reviewed(item, :easy, march(1), working_on(working)) == due_on(due, interval)
+}
+
+test "a date goes past the maximum interval if no working day comes sooner" {
+  settings = Settings { ..working_on(:friday), max_interval_days: 2 }
+  after = reviewed(due_on("2027-03-01", 2), each(:hard, :easy), march(1), settings)
+  expect after.stage == due_on("2027-03-05", 2).stage
+}
+
+test "a learning step isn't moved, even if it ends as a day off begins" {
+  item = on_step(1, march(1, "23:55"))
+  expect reviewed(item, :hard, march(1, "23:55"), working_on(:monday))
+    == on_step(1, march(2, "00:00"))
+}
+
+test "the last week is shared out from a maximum of 14, and only by a long-term pass" {
+  // On Monday the 1st, an ordinary nudge of 13 or 14 days can't reach Wednesday the 10th.
+  (max_interval_days, item, interval) = each(
+    (14, due_on("2027-03-01", 8), 9),
+    (14, due_on("2027-03-01", 400), 9),
+    (14, due_on("2027-03-01", 7), 14),
+    (14, on_step(1, march(1), 14), 14),
+    (13, due_on("2027-03-01", 13), 13),
+  )
+
+  settings = Settings { ..working_on(:wednesday), max_interval_days }
+  expect reviewed(item, :easy, march(1), settings).stage == due_on("2027-03-10", interval).stage
+}
+
+test "with days off, a pass near the maximum may shorten an interval to reach a lighter day" {
+  var deck = deck_of([("a", due_on("2027-03-05", 29)), ("b", due_on("2027-04-02", 30))])
+  deck.set_settings(Settings { ..weekends_off(), max_interval_days: 30 })
+  grade = each(Grade.hard, Grade.easy)
+
+  var without = copy deck
+  without.set_settings(Settings { max_interval_days: 30 })
+  expect without.review("a", grade, march(5)) == at("2027-04-04 00:00")
+
+  _ = deck.review("a", grade, march(5))
+  expect deck.items["a"].stage == due_on("2027-04-01", 27).stage
+}
+
+test "with days off, the maximum's last week begins six days short of it" {
+  (interval, due) = each((24, 31), (23, 29))
+  settings = Settings { ..weekends_off(), max_interval_days: 30 }
+  var deck = deck_of([("a", due_on("2027-03-01", interval))], settings)
+  expect deck.review("a", :hard, march(1)) == march(due, "00:00")
 }
