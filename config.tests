@@ -1,5 +1,8 @@
+// The settings, and the days that follow from them.
+
 import time { Date }
 import ./helpers { at, date, march }
+import ./spacing { Deck }
 
 test "a day begins at the chosen hour of local time" {
   new_york = Settings { day_start_hour: 4, utc_offset_minutes: -300 }
@@ -32,4 +35,17 @@ test "a day off is that day of every week, before 1970 too" (day: Day) {
   weekday = each(Weekday.all)
   expect Settings { days_off: Set.of([weekday]) }.is_off(day)
     == (Date.from_day_number(day).weekday() == Int(weekday) + 1)
+}
+
+test "the default settings are those in the README" {
+  expect Deck.new().settings == Settings {
+    daily_limit: 200,
+    new_limit: 20,
+    step_minutes: [1, 10],
+    max_interval_days: 36_500,
+    day_start_hour: 0,
+    utc_offset_minutes: 0,
+    lapse_limit: none,
+    days_off: Set(),
+  }
 }

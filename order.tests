@@ -1,4 +1,6 @@
-import ./helpers { date, due_on, march, on_step }
+// The order of the queue.
+
+import ./helpers { date, deck_of, due_on, march, on_step }
 
 // Returns the order of these items at 09:00 on 2027-03-01.
 fn order_of(take items: List<(Text, Item)>) -> List<Text> {
@@ -38,4 +40,11 @@ test "learning steps come first, and new items last" {
     ("step due earlier", on_step(1, march(1, "08:00"))),
     ("step not due", on_step(0, march(1, "09:01"))),
   ]) == ["step due earlier", "step due now", "overdue", "new z", "new a"]
+}
+
+test "the queue goes by all the days late, even those that a pass won't count" {
+  deck =
+    deck_of([("a year late", due_on("2026-03-01", 1)), ("ten years late", due_on("2017-03-01", 2))])
+
+  expect deck.queue(march(1)).ready == ["ten years late", "a year late"]
 }

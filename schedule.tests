@@ -1,5 +1,7 @@
-import ./config { Weekday }
-import ./helpers { at, due_on, march, on_step, reviewed }
+// Steps, intervals and ease. No day is lighter than another here, so nothing is nudged.
+
+import ./helpers { at, due_on, march, on_step, pass_steps, reviewed }
+import ./spacing { Deck }
 
 test "easy moves on a step, hard repeats it and failed starts again" {
   settings = Settings { step_minutes: [1, 10, 60] }
@@ -52,6 +54,20 @@ test "a short interval gets credit for 30 days late, and no more" {
   expect after.stage is :long_term(next) and next.interval == interval
 }
 
+test "an interval of over 30 days gets credit for as many days late as it has" {
+  (grade, interval) = each((Grade.hard, 150), (Grade.easy, 375))
+  after = reviewed(due_on("2027-03-01", 100), grade, march(1) + 24h * 300)
+  expect after.stage is :long_term(next) and next.interval == interval
+}
+
+test "an item that was learned while the clock said 1970 is seen again within weeks of a pass" {
+  var deck = Deck.new()
+  deck.add("a")
+  pass_steps(edit deck, "a", at("1970-01-01 09:00"))
+  expect deck.preview("a", :hard, march(1)) == march(10, "00:00")
+  expect deck.preview("a", :easy, march(1)) == at("2027-04-10 00:00")
+}
+
 test "a forgotten item is learned again, and resumes at a quarter of its interval" {
   var item = reviewed(due_on("2027-03-01", 40), :failed, march(1))
   expect item == Item { ..on_step(0, march(1, "09:01"), 10), ease: 230, lapses: 1 }
@@ -80,40 +96,4 @@ test "no interval is longer than the user's maximum" {
 test "the longest delay, on the last day, still gives a date" {
   after = reviewed(due_on("0001-01-01", 36_500), :easy, at("9899-12-31 23:59"))
   expect after.stage == due_on("9999-12-07", 36_500).stage
-}
-
-// Reviews an item that's due on day 0, when every later day is busy apart from the free ones.
-fn nudged_interval(item: Item, grade: Grade, free: [Int], max_interval_days: Days = 1000) -> Days {
-  var forecast = Forecast {}
-  for day in 1..1000 {
-    if not free.has(day) { forecast.items[day] = 9 }
-  }
-
-  now = Now { moment: Moment.epoch(), day: 0 }
-  scheduler = Scheduler { now, settings: Settings { max_interval_days }, forecast }
-  :long_term(after) = scheduler.after_review(item, grade).stage else panic("it was passed")
-  after.interval
-}
-
-test "easy isn't nudged to before hard" {
-  // Hard aims for 24 days and easy for 26, and each can move by two.
-  item = Item { ..due_on("1970-01-01", 20), ease: 130 }
-  for free in 20..30 {
-    expect nudged_interval(item, :hard, [free]) <= nudged_interval(item, :easy, [free])
-  }
-
-  expect nudged_interval(item, :hard, [22, 28]) == 22
-  expect nudged_interval(item, :easy, [22, 28]) == 28
-}
-
-test "a nudge doesn't stop an interval from growing" {
-  expect nudged_interval(due_on("1970-01-01", 4), :hard, [4]) == 5
-}
-
-test "an interval at the maximum is nudged back, and never past it" {
-  expect nudged_interval(due_on("1970-01-01", 30), each(:hard, :easy), [28, 31], 30) == 28
-}
-
-test "a relearned item is nudged too" {
-  expect nudged_interval(on_step(1, at("1970-01-01 00:00"), 10), :easy, [11]) == 11
 }

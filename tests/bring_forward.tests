@@ -1,4 +1,4 @@
-import spacing { Deck, Item, Queue, Settings }
+import spacing { Deck, Item, Settings }
 import ../helpers {
   at, due_on, learned, learned_siblings, march, on_step, pass_steps, queue_of, weekends_off,
 }

@@ -1,5 +1,5 @@
 import json
-import spacing { Deck, Grade, Item, Queue, Settings }
+import spacing { Deck, Grade, Item, Settings }
 import ../helpers { at, learned, march, pass_steps, queue_of }
 
 // Reviews an item as soon as it's due, once with each of these grades.

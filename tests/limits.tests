@@ -1,7 +1,6 @@
 // The daily limit, and the limit on new items.
 
-import json
-import spacing { DayLog, DaysOff, Deck, Grade, Item, Queue, Refusal, Settings, Weekday }
+import spacing { Deck, Item, Refusal, Settings }
 import ../helpers { at, deck_of, due_on, march, on_step, queue_of }
 
 test "after a long absence, each day has the limit, and the rest keep their due dates" {

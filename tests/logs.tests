@@ -1,7 +1,6 @@
 // The user's dates, the log that each has, and forgetting those logs.
 
-import json
-import spacing { DayLog, DaysOff, Deck, Grade, Item, Queue, Refusal, Settings, Weekday }
+import spacing { DayLog, Deck, Settings }
 import ../helpers { at, date, deck_with_siblings, march }
 
 test "the user's date follows their time zone and start of day, and finds that day's log" {

@@ -1,7 +1,7 @@
 // Saving and loading: today's saves, those of earlier versions, and damaged ones.
 
 import json
-import spacing { DayLog, DaysOff, Deck, Grade, Item, Queue, Refusal, Settings, Weekday }
+import spacing { DayLog, Deck, Item, Settings }
 import ../helpers {
   at, date, deck_with_siblings, due_on, learned, march, on_step, queue_of, weekends_off,
 }

@@ -1,5 +1,5 @@
 import json
-import spacing { Deck, Item, Queue, Settings }
+import spacing { Deck, Item, Settings }
 import ../helpers { learned, learned_siblings, march, pass_steps, queue_of }
 
 test "an item that's set aside holds no sibling back, and waits for its turn once it's back" {

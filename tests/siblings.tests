@@ -1,7 +1,6 @@
 // A group's one long-term review a day.
 
-import json
-import spacing { DayLog, DaysOff, Deck, Grade, Item, Queue, Refusal, Settings, Weekday }
+import spacing { Grade, Item, Settings }
 import ../helpers { at, deck_of, deck_with_siblings, march, on_step }
 
 test "the more overdue sibling goes first, and the other waits without using a place" {
