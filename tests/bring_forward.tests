@@ -71,3 +71,11 @@ test "bringing an item forward doesn't give back the turn that its review used" 
   expect deck.queue(march(2)) == queue_of([], ["b", "a"])
   expect deck.review(each("a", "b"), :easy, march(2)) fails :sibling_reviewed
 }
+
+test "an item with no group can be brought forward and passed again, and its interval grows again" {
+  var deck = learned(["a"], Settings { daily_limit: 1 })
+  expect deck.review("a", :easy, march(2)) == march(5, "00:00")
+  deck.bring_forward(["a"], march(2))
+  expect deck.review("a", :easy, march(2)) == march(9, "00:00")
+  expect deck.items["a"].stage == due_on("2027-03-09", 7).stage
+}

@@ -1,7 +1,7 @@
 // Days off. even_week.tests follows what they add up to over two years.
 
 import json
-import spacing { DaysOff, Deck, Grade, Queue, Settings, Weekday }
+import spacing { DaysOff, Deck, Grade, Item, Queue, Settings, Weekday }
 import ../helpers {
   at, deck_of, due_on, learned, march, on_step, pass_steps, queue_of, reviewed, weekends_off,
   working_on,
@@ -164,4 +164,29 @@ test "with days off, the maximum's last week begins six days short of it" {
   settings = Settings { ..weekends_off(), max_interval_days: 30 }
   var deck = deck_of([("a", due_on("2027-03-01", interval))], settings)
   expect deck.review("a", :hard, march(1)) == march(due, "00:00")
+}
+
+test "in the maximum's last week, a sibling's day is the worst, unless that sibling is set aside" {
+  var items: List<(Text, Item)> = [
+    ("a", due_on("2027-03-01", 30, "cat")),
+    ("b", due_on("2027-03-31", 30, "cat")),
+  ]
+
+  for day in [25, 26, 29, 30] {
+    for n in 0..2 { items.push(("{day}, {n}", due_on("2027-03-{day}", 30))) }
+  }
+
+  var deck = deck_of(items, Settings { ..weekends_off(), max_interval_days: 30 })
+  grade = each(Grade.hard, Grade.easy)
+  expect deck.preview("a", grade, march(1)) == march(30, "00:00")
+  deck.set_aside(["b"])
+  expect deck.preview("a", grade, march(1)) == march(31, "00:00")
+}
+
+test "an item that's failed in the maximum's last week resumes at a quarter of its interval" {
+  settings = Settings { ..weekends_off(), max_interval_days: 30 }
+  var deck = deck_of([("a", due_on("2027-03-01", 28))], settings)
+  _ = deck.review("a", :failed, march(1))
+  pass_steps(edit deck, "a", march(1, "09:01"))
+  expect deck.items["a"].stage == due_on("2027-03-08", 7).stage and deck.items["a"].lapses == 1
 }

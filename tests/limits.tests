@@ -1,7 +1,7 @@
 // The daily limit, and the limit on new items.
 
 import spacing { Deck, Item, Refusal, Settings }
-import ../helpers { at, deck_of, due_on, march, on_step, queue_of }
+import ../helpers { at, deck_of, due_on, learned_siblings, march, on_step, queue_of }
 
 test "after a long absence, each day has the limit, and the rest keep their due dates" {
   var items: List<(Text, Item)> = [("new", Item {})]
@@ -60,4 +60,15 @@ test "a clock that jumps far ahead and back neither resets the limit nor blocks 
 test "a refusal for a limit names its setting" {
   expect "{Refusal.daily_limit}" == "today's daily_limit has been reached"
   expect "{Refusal.new_limit}" == "today's new_limit has been reached"
+}
+
+test "a review is refused as not due, then for a sibling, the daily limit and the new limit" {
+  var deck = learned_siblings()
+  deck.add("c")
+  deck.set_settings(Settings { daily_limit: 1, new_limit: 0 })
+  _ = deck.review("a", :easy, march(2))
+  expect deck.review("b", :easy, march(2)) fails :sibling_reviewed
+  expect deck.review("c", :easy, march(2)) fails :daily_limit
+  expect deck.review("a", :easy, march(2)) fails :not_due
+  expect deck.review("c", :easy, march(3)) fails :new_limit
 }

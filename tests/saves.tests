@@ -3,7 +3,37 @@
 import json
 import spacing { DayLog, Deck, Item, Settings }
 import ../helpers {
-  at, date, deck_with_siblings, due_on, learned, march, on_step, queue_of, weekends_off,
+  at, date, deck_with_siblings, due_on, learned, march, on_step, pass_steps, queue_of, weekends_off,
+}
+
+const stubborn_save = `{"settings":{"daily_limit":200,"new_limit":20,"step_minutes":[1,10],`
+  + `"max_interval_days":36500,"day_start_hour":0,"utc_offset_minutes":0,"lapse_limit":1,`
+  + `"days_off":["sunday"]},"items":{"a":{"group":"g",`
+  + `"stage":{"long_term":{"due":"2027-03-03","interval":1}},`
+  + `"ease":230,"lapses":1,"passes_since_lapse":0,"set_aside":"stubborn"}},"history":{`
+  + `"2027-03-01":{"reviewed":["a"],"new":["a"],"long_term":[],"groups":[]},`
+  + `"2027-03-02":{"reviewed":["a"],"new":[],"long_term":["a"],"groups":["g"]}}}`
+
+test "a deck that uses every field is saved as exactly this line, and loads as the same" {
+  var deck = Deck.new(Settings { lapse_limit: 1, days_off: Set.of([:sunday]) })
+  deck.add("a", "g")
+  pass_steps(edit deck, "a", march(1))
+  _ = deck.review("a", :failed, march(2))
+  pass_steps(edit deck, "a", march(2, "09:01"))
+  expect json.encode(deck) == stubborn_save
+  expect json.encode(json.decode<Deck>(stubborn_save)) == stubborn_save
+}
+
+test "a call on an empty list of ids succeeds, and leaves the save as it was" {
+  var deck = json.decode<Deck>(stubborn_save)
+  match each(0..4) {
+    0 => deck.remove([])
+    1 => deck.set_aside([])
+    2 => deck.bring_back([])
+    else => deck.bring_forward([], march(2))
+  }
+
+  expect json.encode(deck) == stubborn_save
 }
 
 test "a saved deck remembers the day's reviews" {
