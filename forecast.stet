@@ -3,8 +3,48 @@
 import ./config { Day, Days, Settings }
 import ./item { Item }
 
-// The furthest that a due date is ever moved, in days.
+// The most days that a range reaches to either side of its target. A due date may then move further
+// than this, to avoid a day off.
 const max_slack = 7
+
+const days_in_week = 7
+
+// The intervals that a nudge chooses from. Of equally light days, it takes the closest to `target`.
+internal data NudgeRange { first: Days, last: Days, target: Days } where first <= last
+
+// Returns the usual range. Its target is the aim, or the maximum if that's less, and it has the
+// intervals from `shortest` to the maximum that are within that target's slack.
+internal fn NudgeRange.around(aim: Int, shortest: Days, maximum: Days) -> NudgeRange {
+  require aim > 0 and shortest <= maximum
+  proved require shortest <= aim + slack(min(aim, maximum))
+  claim result.target == min(aim, maximum)
+  claim every interval: Int {
+    (result.first <= interval <= result.last)
+      == (shortest <= interval <= maximum
+        and (interval - result.target).abs() <= slack(result.target))
+  }
+
+  target = min(aim, maximum)
+  first = max(target - slack(target), shortest)
+  last = min(target + slack(target), maximum)
+  NudgeRange { first, last, target }
+}
+
+// Returns the maximum's last week, which is the seven intervals that end at the maximum.
+internal fn NudgeRange.last_week(maximum: Days) -> NudgeRange {
+  require maximum >= days_in_week
+
+  NudgeRange { first: maximum - days_in_week + 1, last: maximum, target: maximum }
+}
+
+// How far an interval may be nudged either way: a tenth of it, from a day up to a week. A day is
+// too much of an interval of one or two.
+internal fn slack(interval: Days) -> Int {
+  claim 0 <= result <= min(max(interval / 10, 1), 7) and (result == 0) == (interval <= 2)
+  claim result >= min(interval / 10, 7)
+
+  if interval < 3 { 0 } else { (interval / 10).clamp(1, max_slack) }
+}
 
 // How busy each day is from the point of view of one item, by day number.
 internal data Forecast { items: Map<Int, Int> = Map(), siblings: Map<Int, Int> = Map() }
@@ -32,45 +72,16 @@ internal fn Forecast.of(items: Map<Text, Item>, group: Text?, today: Day) -> For
   forecast
 }
 
-// Returns the interval from `shortest` to the user's maximum that's within the target's slack and
-// ends on the lightest working day.
-internal fn Forecast.nudge(
-  self,
-  today: Day,
-  target: Days,
-  shortest: Days,
-  settings: Settings,
-) -> Days {
-  require shortest <= min(target + slack(target), settings.max_interval_days)
-  require target <= settings.max_interval_days
-  claim shortest <= result <= settings.max_interval_days
-    and (result - target).abs() <= slack(target)
-  claim every other in shortest..settings.max_interval_days + 1 {
-    if (other - target).abs() <= slack(target) {
-      @is_no_worse(today + result, today + other, settings)
-    }
+// Returns the interval in the range that ends on the lightest working day. Of days that tie, it
+// takes the closest to the target, and then the earlier. If all of them are days off, it chooses as
+// if none were.
+internal fn Forecast.nudge(self, today: Day, range: NudgeRange, settings: Settings) -> Days {
+  claim range.first <= result <= range.last
+  claim every other in range.first..range.last + 1 {
+    @is_no_worse(today + result, today + other, settings)
   }
 
-  first = max(target - slack(target), shortest)
-  last = min(target + slack(target), settings.max_interval_days)
-  @lightest(today, first, last, target, settings)
-}
-
-// Returns the interval from `first` to `last` that ends on the lightest working day. Of days that
-// tie, it takes the closest to the target, and then the earlier. If all of them are days off, it
-// chooses as if none were.
-internal fn Forecast.lightest(
-  self,
-  today: Day,
-  first: Days,
-  last: Days,
-  target: Days,
-  settings: Settings,
-) -> Days {
-  require first <= last
-  claim first <= result <= last
-  claim every other in first..last + 1 { @is_no_worse(today + result, today + other, settings) }
-
+  NudgeRange { first, last, target } = range
   var best = first
   for interval in first + 1..last + 1 {
     invariant every other in first..interval { @is_no_worse(today + best, today + other, settings) }
@@ -87,15 +98,6 @@ internal fn Forecast.lightest(
 // Siblings weigh most, since all but one of those that share a day will be postponed.
 fn Forecast.load(self, day: Int) -> (Int, Int) {
   (@siblings.get(day) else 0, @items.get(day) else 0)
-}
-
-// How far an interval may be nudged either way: a tenth of it, from a day up to a week. A day is
-// too much of an interval of one or two.
-internal fn slack(interval: Days) -> Int {
-  claim 0 <= result <= min(max(interval / 10, 1), 7) and (result == 0) == (interval <= 2)
-  claim result >= min(interval / 10, 7)
-
-  if interval < 3 { 0 } else { (interval / 10).clamp(1, max_slack) }
 }
 
 // A working day is better than any day off. Of two days of the same kind, the lighter is better.

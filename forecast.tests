@@ -13,26 +13,31 @@ test slack {
   36_500 => 7
 }
 
+// Nudges an interval on day 0, within its usual range.
+fn nudged(forecast: Forecast, aim: Days, shortest: Days, settings: Settings) -> Days {
+  forecast.nudge(0, NudgeRange.around(aim, shortest, settings.max_interval_days), settings)
+}
+
 test "an interval stays as it is if no day is lighter" {
-  expect Forecast {}.nudge(0, 30, 1, Settings {}) == 30
+  expect nudged(Forecast {}, 30, 1, Settings {}) == 30
 }
 
 test "an interval moves to the lightest day within its slack" {
   items = Map.of_pairs([(27, 5), (28, 2), (29, 4), (30, 4), (31, 3), (32, 4), (33, 9)])
   forecast = Forecast { items }
-  expect forecast.nudge(0, 30, 1, Settings {}) == 28
-  expect forecast.nudge(0, 30, 29, Settings {}) == 31
-  expect forecast.nudge(0, 30, 29, Settings { max_interval_days: 30 }) == 30
+  expect nudged(forecast, 30, 1, Settings {}) == 28
+  expect nudged(forecast, 30, 29, Settings {}) == 31
+  expect nudged(forecast, 30, 29, Settings { max_interval_days: 30 }) == 30
 }
 
 test "of equally light days, the closest wins, and then the earlier" {
-  expect Forecast { items: Map.of_pairs([(30, 1)]) }.nudge(0, 30, 1, Settings {}) == 29
+  expect nudged(Forecast { items: Map.of_pairs([(30, 1)]) }, 30, 1, Settings {}) == 29
 }
 
 test "a busy day is better than one with a sibling" {
   items = Map.of_pairs([(9, 1), (10, 1), (11, 50)])
   forecast = Forecast { items, siblings: Map.of_pairs([(9, 1), (10, 1)]) }
-  expect forecast.nudge(0, 10, 1, Settings {}) == 11
+  expect nudged(forecast, 10, 1, Settings {}) == 11
 }
 
 test "a nudge passes over days off, unless it has no other choice" {
@@ -42,9 +47,9 @@ test "a nudge passes over days off, unless it has no other choice" {
     siblings: Map.of_pairs([(11, 1)]),
   }
 
-  expect forecast.nudge(0, 10, 1, Settings { days_off: Set.of([:saturday]) }) == 10
-  expect forecast.nudge(0, 10, 1, weekends_off()) == 11
-  expect forecast.nudge(0, 10, 1, Settings { days_off: Set.of([:saturday, :sunday, :monday]) }) == 9
+  expect nudged(forecast, 10, 1, Settings { days_off: Set.of([:saturday]) }) == 10
+  expect nudged(forecast, 10, 1, weekends_off()) == 11
+  expect nudged(forecast, 10, 1, Settings { days_off: Set.of([:saturday, :sunday, :monday]) }) == 9
 }
 
 test "the forecast counts coming reviews, and items with no group aren't siblings" {
@@ -63,7 +68,12 @@ test "the forecast counts coming reviews, and items with no group aren't sibling
 }
 
 // Reviews an item that's due on day 0, when every later day is busy apart from the free ones.
-fn nudged_interval(item: Item, grade: Grade, free: [Int], max_interval_days: Days = 1000) -> Days {
+fn interval_after_pass(
+  item: Item,
+  grade: Grade,
+  free: [Int],
+  max_interval_days: Days = 1000,
+) -> Days {
   var forecast = Forecast {}
   for day in 1..1000 {
     if not free.has(day) { forecast.items[day] = 9 }
@@ -79,23 +89,23 @@ test "easy isn't nudged to before hard" {
   // Hard aims for 24 days and easy for 26, and each can move by two.
   item = Item { ..due_on("1970-01-01", 20), ease: 130 }
   for free in 20..30 {
-    expect nudged_interval(item, :hard, [free]) <= nudged_interval(item, :easy, [free])
+    expect interval_after_pass(item, :hard, [free]) <= interval_after_pass(item, :easy, [free])
   }
 
-  expect nudged_interval(item, :hard, [22, 28]) == 22
-  expect nudged_interval(item, :easy, [22, 28]) == 28
+  expect interval_after_pass(item, :hard, [22, 28]) == 22
+  expect interval_after_pass(item, :easy, [22, 28]) == 28
 }
 
 test "a nudge doesn't stop an interval from growing" {
-  expect nudged_interval(due_on("1970-01-01", 4), :hard, [4]) == 5
+  expect interval_after_pass(due_on("1970-01-01", 4), :hard, [4]) == 5
 }
 
 test "an interval at the maximum is nudged back, and never past it" {
-  expect nudged_interval(due_on("1970-01-01", 30), each(:hard, :easy), [28, 31], 30) == 28
+  expect interval_after_pass(due_on("1970-01-01", 30), each(:hard, :easy), [28, 31], 30) == 28
 }
 
 test "a relearned item is nudged too" {
-  expect nudged_interval(on_step(1, at("1970-01-01 00:00"), 10), :easy, [11]) == 11
+  expect interval_after_pass(on_step(1, at("1970-01-01 00:00"), 10), :easy, [11]) == 11
 }
 
 test "items that are reviewed together are spread over the nearby days" {

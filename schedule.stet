@@ -2,7 +2,7 @@
 
 import time { Date }
 import ./config { Days, Now, Settings }
-import ./forecast { Forecast, slack }
+import ./forecast { Forecast, NudgeRange, slack }
 import ./item { Ease, Item, Learning, LongTerm, Stage, max_ease, min_ease, passes_to_clear }
 
 // The grades are listed from worst to best.
@@ -37,8 +37,8 @@ internal fn Scheduler.after_review(self, item: Item, grade: Grade) -> Item {
       and if item.stage is :long_term(was) { next.interval <= was.interval }
   }
 
-  // A pass never sends an item back to the steps, and makes its interval longer unless that was
-  // already as long as the user allows, or with days off, in the week that ends there.
+  // A pass never sends an item back to the steps. One that's spread over the maximum's last week
+  // stays in those seven intervals. Any other grows, unless it's already at or over the maximum.
   claim if item.stage is :long_term(was) and grade is not :failed {
     result.stage is :long_term(next)
       and if @is_in_last_week(was.interval) {
@@ -50,7 +50,10 @@ internal fn Scheduler.after_review(self, item: Item, grade: Grade) -> Item {
       }
   }
 
-  // However late it is, one pass never turns a short interval into a long one.
+  // However late it is, one pass never turns a short interval into a long one. The most that easy
+  // can do is to add half of the days late and triple the sum, and a nudge may add a tenth.
+  // Counting a whole interval as late, that's under five times the interval. Counting 30 days, it's
+  // the 49 on top: half of 30, tripled, is 45, and the nudge adds 4.
   claim if item.stage is :long_term(was) and result.stage is :long_term(next) {
     next.interval <= 5 * was.interval + 49
   }
@@ -103,7 +106,7 @@ fn Scheduler.after_step(self, step: Size, interval: Days, grade: Grade) -> Stage
     :failed => @at_step(0, interval)
     :hard => @at_step(current, interval)
     :easy if current < last => @at_step(current + 1, interval)
-    :easy => @in_days(@nudged(interval, 1))
+    :easy => @nudged_within(NudgeRange.around(interval, 1, @settings.max_interval_days))
   }
 }
 
@@ -111,31 +114,48 @@ fn Scheduler.after_interval(self, was: LongTerm, ease: Ease, grade: Grade) -> St
   require was.due.day_number() <= @now.day
   claim @follows_interval(was, ease, grade, result)
 
-  if grade is :failed { return @at_step(0, max(was.interval / 4, 1)) }
-
-  // At the maximum, an ordinary nudge can only go back, and often not far enough to get across the
-  // days off, so items would pile up before them. A whole week has every working day.
-  longest = @settings.max_interval_days
-  if not @settings.days_off.is_empty()
-      and longest >= least_spread_maximum
-      and was.interval >= longest - 6 {
-    return @in_days(@forecast.lightest(@now.day, longest - 6, longest, longest, @settings))
+  match grade {
+    :failed => @at_step(0, max(was.interval / 4, 1))
+    :hard | :easy =>
+      @nudged_within(@last_week_for(was.interval) else @growth_range(was, ease, grade))
   }
+}
 
-  // An item that's recalled late has lasted longer than its interval, and gets credit for part of
-  // the delay. That's what keeps a cleared backlog from coming straight back. The credit is
-  // limited, since a long delay may be a wrong clock, or time that a shaky item spent set aside.
-  days_late = min(@now.day - was.due.day_number(), max(most_days_late, was.interval))
-  hard_target = max((was.interval + days_late / 4) * hard_growth / 100, was.interval + 1)
-  easy_target = max((was.interval + days_late / 2) * ease / 100, hard_target + 1)
+// Returns the maximum's last week, if a pass spreads an item with this interval over it. The usual
+// range stops at the maximum, and often doesn't reach back across the days off, so items would pile
+// up before them. A whole week has every working day.
+fn Scheduler.last_week_for(self, interval: Days) -> NudgeRange? {
+  maximum = @settings.max_interval_days
+  if @settings.days_off.is_empty() or maximum < least_spread_maximum { return none }
 
-  // A nudge doesn't undo an interval's growth, unless it has reached the maximum, where the only
-  // way to a lighter day is back.
-  shortest = if was.interval < longest { was.interval + 1 } else { 1 }
-  hard = @nudged(hard_target, shortest)
+  week = NudgeRange.last_week(maximum)
+  if interval >= week.first { week } else { none }
+}
 
-  // Nudged separately, the two grades could cross over.
-  @in_days(if grade is :hard { hard } else { @nudged(easy_target, hard) })
+// Returns the range for any other pass, around the interval that its grade aims for.
+fn Scheduler.growth_range(self, was: LongTerm, ease: Ease, grade: Grade) -> NudgeRange {
+  require was.due.day_number() <= @now.day
+
+  days_late = @days_late_counted(was)
+  hard_aim = max((was.interval + days_late / 4) * hard_growth / 100, was.interval + 1)
+  easy_aim = max((was.interval + days_late / 2) * ease / 100, hard_aim + 1)
+
+  // A nudge doesn't undo an interval's growth. But one that's at or over the maximum can't grow,
+  // and its only way to a lighter day is back.
+  maximum = @settings.max_interval_days
+  shortest = if was.interval < maximum { was.interval + 1 } else { 1 }
+  hard_range = NudgeRange.around(hard_aim, shortest, maximum)
+  if grade is :hard { return hard_range }
+
+  // Nudged separately, the two grades could cross over, so easy starts from what hard would get.
+  NudgeRange.around(easy_aim, @forecast.nudge(@now.day, hard_range, @settings), maximum)
+}
+
+// An item that's recalled late has lasted longer than its interval, and gets credit for part of the
+// delay. That's what keeps a cleared backlog from coming straight back. The credit is limited,
+// since a long delay may be a wrong clock, or time that a shaky item spent set aside.
+fn Scheduler.days_late_counted(self, was: LongTerm) -> Int {
+  min(@now.day - was.due.day_number(), max(most_days_late, was.interval))
 }
 
 // A step ends with the day at the latest. Otherwise a step taken at 23:55 could end after the
@@ -147,17 +167,11 @@ fn Scheduler.at_step(self, step: Size, interval: Days) -> Stage {
   :learning(Learning { step, due, interval })
 }
 
-// If the interval ends on a day off, only the due date moves.
-fn Scheduler.in_days(self, interval: Days) -> Stage {
+// Gives the item the range's lightest day. If that's a day off, only the due date moves.
+fn Scheduler.nudged_within(self, range: NudgeRange) -> Stage {
+  interval = @forecast.nudge(@now.day, range, @settings)
   due = @settings.working_day_for(@now.day + interval, @now.day)
   :long_term(LongTerm { due: Date.from_day_number(due), interval })
-}
-
-fn Scheduler.nudged(self, target: Int, shortest: Days) -> Days {
-  require target > 0 and shortest <= @settings.max_interval_days
-  proved require shortest <= target + slack(min(target, @settings.max_interval_days))
-
-  @forecast.nudge(@now.day, min(target, @settings.max_interval_days), shortest, @settings)
 }
 
 // Easy's interval is never shorter than hard's, and days off don't make their dates cross over.
@@ -285,21 +299,21 @@ spec fn Scheduler.is_on_step(self, stage: Stage, step: Int, interval: Int) -> Bo
 
 // Of the intervals from `shortest` to the user's maximum that are within the target's slack, this
 // is one that ends on the lightest working day, or on the lightest day if all are off.
-spec fn Scheduler.is_nudged_from(self, stage: Stage, target: Int, shortest: Int) -> Bool {
+spec fn Scheduler.is_nudged_from(self, stage: Stage, aim: Int, shortest: Int) -> Bool {
   :long_term(next) = stage else return false
   longest = @settings.max_interval_days
-  aim = min(target, longest)
+  target = min(aim, longest)
   @settings.is_working_day_for(next.due.day_number(), @now.day + next.interval, @now.day)
     and next.interval >= shortest
-    and aim - @slack_at(target) <= next.interval <= min(aim + @slack_at(target), longest)
+    and target - @slack_at(aim) <= next.interval <= min(target + @slack_at(aim), longest)
     and every other in shortest..longest + 1 {
-      if aim - @slack_at(target) <= other <= aim + @slack_at(target) {
+      if target - @slack_at(aim) <= other <= target + @slack_at(aim) {
         @forecast.is_no_worse(@now.day + next.interval, @now.day + other, @settings)
       }
     }
 }
 
-spec fn Scheduler.slack_at(self, target: Int) -> Int {
-  aim = min(target, @settings.max_interval_days)
-  if aim <= 2 { 0 } else { min(max(aim / 10, 1), 7) }
+spec fn Scheduler.slack_at(self, aim: Int) -> Int {
+  target = min(aim, @settings.max_interval_days)
+  if target <= 2 { 0 } else { min(max(target / 10, 1), 7) }
 }
