@@ -1,7 +1,7 @@
 // What's known about one item.
 
-import format
-import json { Json }
+part saved_item
+
 import time { Date }
 import ./config { Days, Now, Settings }
 
@@ -29,6 +29,7 @@ pub type Passes = Int where 0 <= it < passes_to_clear
 // Why an item is set aside.
 pub type AsideReason = by_hand | stubborn
 
+// An item is saved as a `SavedItem`, so see saved_item.stet to add a field.
 pub data Item {
   // Items that have the same group are siblings.
   group: Text? = none,
@@ -39,30 +40,6 @@ pub data Item {
   lapses: Lapses = 0,
   passes_since_lapse: Passes = 0,
   set_aside: AsideReason? = none,
-}
-
-// An item as it's saved. Every version has written the stage and the ease, so they have no defaults
-// here: a save that lacks one is damaged, and loading it would lose the item's schedule.
-data SavedItem is Json {
-  group: Text? = none,
-  stage: Stage,
-  ease: Ease,
-  lapses: Lapses = 0,
-  passes_since_lapse: Passes = 0,
-  set_aside: AsideReason? = none,
-}
-
-pub Item is Json {
-  fn put_to(self, edit out: json.Out, depth: format.Levels) {
-    Item { group, stage, ease, lapses, passes_since_lapse, set_aside } = self
-    SavedItem { group, stage, ease, lapses, passes_since_lapse, set_aside }.put_to(edit out, depth)
-  }
-
-  fn get_from<I: format.Reader of json.In>(edit input: I, depth: format.Levels) -> Item? {
-    saved = try SavedItem.get_from(edit input, depth)
-    SavedItem { group, stage, ease, lapses, passes_since_lapse, set_aside } = take saved
-    Item { group, stage, ease, lapses, passes_since_lapse, set_aside }
-  }
 }
 
 // Returns when the item's next review is due, or none if it's new. An item in long-term review is
