@@ -52,24 +52,29 @@ internal fn Item.due(self, settings: Settings) -> Moment? {
   }
 }
 
-// Whether the item is new or has come due, and isn't set aside.
-internal fn Item.is_ready(self, now: Now) -> Bool {
+// Whether the item has a due time that's still to come, whether or not it's set aside.
+internal fn Item.is_due_later(self, now: Now) -> Bool {
+  match @stage {
+    :new => false
+    :learning(learning) => learning.due > now.moment
+    :long_term(long_term) => long_term.due.day_number() > now.day
+  }
+}
+
+// Whether the item is new or has come due, and isn't set aside. It's only in `Queue.ready` if the
+// day also has room for it.
+internal fn Item.awaits_review(self, now: Now) -> Bool {
   // The queue's claims rest on this function. proved.stet ties its other cases to the due time.
   claim if @set_aside is not none { not result } else if @stage is :new { result }
 
-  if @set_aside is not none { return false }
-  match @stage {
-    :new => true
-    :learning(learning) => learning.due <= now.moment
-    :long_term(long_term) => long_term.due.day_number() <= now.day
-  }
+  @set_aside is none and not @is_due_later(now)
 }
 
 // Makes the item due at once, if it's due later and isn't set aside.
 internal fn Item.bring_forward(edit self, now: Now) {
   claim self == (old self).brought_forward(now)
 
-  if @set_aside is not none or @is_ready(now) { return }
+  if @set_aside is not none or not @is_due_later(now) { return }
   match edit @stage {
     :new => {}
     :learning(learning) => learning.due = now.moment

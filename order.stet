@@ -10,14 +10,15 @@ const parts_per_interval = 1 << 31
 // Returns the ids of the items that are new or due and aren't set aside, with the most urgent
 // first. Items that tie stay in the order in which they were added.
 internal fn most_urgent_first(items: Map<Text, Item>, now: Now) -> List<Text> {
-  claim every id in result { items.has(id) and items[id].is_ready(now) }
+  claim every id in result { items.has(id) and items[id].awaits_review(now) }
   claim every id, item in items {
-    if item.is_ready(now) { result.has(id) }
+    if item.awaits_review(now) { result.has(id) }
   }
 
   claim is_in_order(result, items, now) and has_no_repeats(result)
 
-  var ids = items.filter_map((id, item) => if item.is_ready(now) { some(copy id) } else { none })
+  var ids =
+    items.filter_map((id, item) => if item.awaits_review(now) { some(copy id) } else { none })
   ids.sort_by(id => rank(items[id], now))
   prove every j in 0..ids.size {
     every i in 0..j { may_precede(items[ids[i]], items[ids[j]], now) }
@@ -60,7 +61,7 @@ internal spec fn may_precede(first: Item, second: Item, now: Now) -> Bool {
 }
 
 proof fn rank_is_exact(first: Item, second: Item, now: Now) {
-  require first.is_ready(now), second.is_ready(now), rank(first, now) <= rank(second, now)
+  require first.awaits_review(now), second.awaits_review(now), rank(first, now) <= rank(second, now)
   claim may_precede(first, second, now)
 
   if first.stage is :long_term(a) and second.stage is :long_term(b) {

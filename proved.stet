@@ -20,7 +20,8 @@ pub proof fn better_grades_never_come_sooner(deck: Deck, id: Text, now: Moment) 
   grades_keep_order(scheduler, item)
   prove every grade: Grade {
     if deck.preview(id, grade, now) returns due {
-      item.is_ready(scheduler.now) and scheduler.after_review(item, grade).due(deck.settings) == due
+      item.awaits_review(scheduler.now)
+        and scheduler.after_review(item, grade).due(deck.settings) == due
     }
   }
 }

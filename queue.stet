@@ -33,7 +33,7 @@ internal fn build(items: Map<Text, Item>, log: DayLog, now: Now, settings: Setti
     }
 
     invariant every held in postponed {
-      items[held].is_ready(now) and items[held].stage is not :new
+      items[held].awaits_review(now) and items[held].stage is not :new
     }
 
     invariant lists_each_once(ready, postponed)
@@ -56,7 +56,7 @@ internal fn build(items: Map<Text, Item>, log: DayLog, now: Now, settings: Setti
       == settings.new_limit - log.new.size - new_today(ready, items, log)
 
     invariant every earlier in ready {
-      items[earlier].is_ready(now) and log.allows(earlier, items[earlier], items, settings)
+      items[earlier].awaits_review(now) and log.allows(earlier, items[earlier], items, settings)
     }
 
     invariant every done in 0..at {
@@ -105,19 +105,21 @@ internal spec fn is_right(
     and is_in_order(queue.postponed, items, now)
     and lists_each_once(queue.ready, queue.postponed)
     and is_next_step(queue.next_step, items, now, settings)
-    and (every id in queue.postponed { items[id].is_ready(now) and items[id].stage is not :new })
+    and (every id in queue.postponed {
+      items[id].awaits_review(now) and items[id].stage is not :new
+    })
     and (every id in queue.ready {
-      items[id].is_ready(now) and log.allows(id, items[id], items, settings)
+      items[id].awaits_review(now) and log.allows(id, items[id], items, settings)
     })
     and fits_limits(queue.ready, items, log, settings)
     and keeps_siblings_apart(queue.ready, items, log)
     and (every id, item in items {
-      if item.is_ready(now) and item.stage is not :new {
+      if item.awaits_review(now) and item.stage is not :new {
         queue.ready.has(id) or queue.postponed.has(id)
       }
     })
     and every id, item in items {
-      if item.is_ready(now) {
+      if item.awaits_review(now) {
         queue.ready.has(id) or has_to_wait(id, queue.ready, items, log, now, settings)
       }
     }

@@ -26,7 +26,7 @@ internal data Scheduler { now: Now, settings: Settings, forecast: Forecast }
 
 // Returns the item as a review with this grade leaves it.
 internal fn Scheduler.after_review(self, item: Item, grade: Grade) -> Item {
-  require item.is_ready(@now)
+  require item.awaits_review(@now)
   claim result.stage is not :new and result.group == item.group
   claim @is_right(item, grade, result)
 
@@ -176,7 +176,7 @@ fn Scheduler.nudged_within(self, range: NudgeRange) -> Stage {
 
 // Easy's interval is never shorter than hard's, and days off don't make their dates cross over.
 internal proof fn grades_keep_order(scheduler: Scheduler, item: Item) {
-  claim if item.is_ready(scheduler.now)
+  claim if item.awaits_review(scheduler.now)
       and scheduler.after_review(item, :hard).stage is :long_term(hard) {
     scheduler.after_review(item, :easy).stage is :long_term(easy)
       and hard.due.day_number() <= easy.due.day_number()

@@ -395,7 +395,7 @@ fn Deck.item_after(self, id: Str, grade: Grade, now: Now) -> Item fails Refusal 
 
   found = @items.get(id) else fail :unknown_id
   if found.set_aside is not none { fail :set_aside }
-  if not found.is_ready(now) { fail :not_due }
+  if found.is_due_later(now) { fail :not_due }
   log = @log(now.date())
   if Allowance.after(log, @items, @settings).refusal(id, found) is some(reason) { fail reason }
 
@@ -414,7 +414,7 @@ spec fn Deck.is_set_aside(self, id: Str) -> Bool {
 
 spec fn Deck.accepts(self, id: Str, now: Now) -> Bool {
   @items.get(id) is some(found)
-    and found.is_ready(now)
+    and found.awaits_review(now)
     and @log(now.date()).allows(id, found, @items, @settings)
 }
 
