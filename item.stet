@@ -70,6 +70,17 @@ internal fn Item.awaits_review(self, now: Now) -> Bool {
   @set_aside is none and not @is_due_later(now)
 }
 
+// An item that's already set aside keeps its reason.
+internal fn Item.set_aside_by_hand(edit self) {
+  if @set_aside is none { @set_aside = :by_hand }
+}
+
+// A stubborn item starts again with no lapses, and any other keeps its count.
+internal fn Item.bring_back(edit self) {
+  if @set_aside is some(:stubborn) { @lapses = 0 }
+  @set_aside = none
+}
+
 // Makes the item due at once, if it's due later and isn't set aside.
 internal fn Item.bring_forward(edit self, now: Now) {
   claim self == (old self).brought_forward(now)

@@ -159,8 +159,7 @@ pub fn Deck.remove(edit self, ids: [Text]) fails Refusal {
     @items.entry_list() == (old @items).entry_list().filter(entry => not ids.has(entry.key))
   }
 
-  if not ids.all(id => @items.has(id)) { fail :unknown_id }
-
+  @check_ids(ids)
   removed = Set.of(ids)
   @keep_turns(removed)
 
@@ -183,11 +182,8 @@ pub fn Deck.set_aside(edit self, ids: [Text]) fails Refusal {
     }
   }
 
-  if not ids.all(id => @items.has(id)) { fail :unknown_id }
-  for id in ids {
-    edit found = @items[id]
-    if found.set_aside is none { found.set_aside = :by_hand }
-  }
+  @check_ids(ids)
+  for id in ids { @items[id].set_aside_by_hand() }
 }
 
 // Offers these items again, each from its true due date. A stubborn one starts with no lapses.
@@ -204,12 +200,8 @@ pub fn Deck.bring_back(edit self, ids: [Text]) fails Refusal {
     }
   }
 
-  if not ids.all(id => @items.has(id)) { fail :unknown_id }
-  for id in ids {
-    edit found = @items[id]
-    if found.set_aside is some(:stubborn) { found.lapses = 0 }
-    found.set_aside = none
-  }
+  @check_ids(ids)
+  for id in ids { @items[id].bring_back() }
 }
 
 // Makes each of these items that's due later due at once, as after a review under a wrong clock. It
@@ -225,7 +217,7 @@ pub fn Deck.bring_forward(edit self, ids: [Text], moment: Moment) fails Refusal 
   }
 
   now = @now_at(moment)
-  if not ids.all(id => @items.has(id)) { fail :unknown_id }
+  @check_ids(ids)
   for at, id in ids {
     invariant every other, was in old @items {
       @items.get(other) == if ids[..at].has(other) { was.brought_forward(now) } else { was }
@@ -374,6 +366,11 @@ pub fn Deck.forget_logs_before(edit self, date: Date) {
 
   newest = @history.keys().max() else return
   @history.retain((day, _) => day >= min(date, newest))
+}
+
+// A call on a list asks this before it changes anything, so that one unknown id refuses all of it.
+fn Deck.check_ids(self, ids: [Text]) fails Refusal {
+  if not ids.all(id => @items.has(id)) { fail :unknown_id }
 }
 
 // Has the logs remember the groups that these items are about to leave. The deck has no clock, so
