@@ -68,9 +68,9 @@ test "a deck agrees with a diary, whatever the user and the clock do" (seed: u64
       22..=26 => diary.review(edit deck, id, grade, now)
       27 => diary.forget_before(edit deck, day_of(deck, now) + rng.below(7) - 4)
       28 => now += 1us * rng.below(1_000_000)
-      29 => diary.set_aside(edit deck, some_ids(edit rng, 3))
-      30..=32 => diary.bring_back(edit deck, some_ids(edit rng, 4))
-      33..=34 => diary.bring_forward(edit deck, some_ids(edit rng, 3), now)
+      29 => diary.call_on_list(edit deck, :set_aside, some_ids(edit rng, 3), now)
+      30..=32 => diary.call_on_list(edit deck, :bring_back, some_ids(edit rng, 4), now)
+      33..=34 => diary.call_on_list(edit deck, :bring_forward, some_ids(edit rng, 3), now)
       else => if deck.queue(now).ready.first() is some(first) {
         diary.review(edit deck, first, grade, now)
       }
