@@ -1,4 +1,15 @@
 // Rules about several calls. This file is only here for its proofs, and users can't import it.
+//
+// A rule about calls that only read is a `proof fn`, whose claim makes the calls. A claim can't
+// make a call that edits a deck, so any other rule is a function that makes the real calls, and
+// returns whether the rule held. Its `claim result` has the prover show that it returns true for
+// every argument. Nothing calls or runs these rules. They're `pub` so that they don't count as
+// unused code.
+//
+// So `return false` marks a way of breaking the rule, which is proved never to happen. An early
+// `return true` means that the rule says nothing about this case, as when the call that it's about
+// is refused. Each of those narrows the rule, so add one only for a case that the rule's comment
+// leaves out too.
 
 import time { Date }
 import ./config { Now }
@@ -116,7 +127,7 @@ pub fn bringing_forward_delays_nothing(
 
 pub data Review { id: Text, grade: Grade, at: Moment }
 
-// Every call that edits a deck.
+// Every call that edits a deck. Give a new one a case here, or the rules below won't cover it.
 pub type Call =
   | review(Review)
   | add(Text, Text?)
@@ -144,7 +155,7 @@ pub fn sibling_is_held(edit deck: Deck, first: Review, between: [Call], last: Re
     invariant every group in groups { deck.log(today).has_used(group, deck.items) }
 
     if call is :forget_logs_before(date) and date > today { return true }
-    make(edit deck, call) catch _ { continue }
+    apply_call(edit deck, call) catch _ { continue }
     prove every group in groups { deck.log(today).has_used(group, deck.items) }
     prove deck.log(today).long_term.has(first.id)
     if deck.items.get(first.id)?.group is some(group) {
@@ -175,7 +186,7 @@ pub fn day_stays_within_limit(edit deck: Deck, today: Date, calls: [Call], limit
 
     if deck.settings.daily_limit > limit { return true }
     if call is :forget_logs_before(date) and date > today { return true }
-    make(edit deck, call) catch _ { continue }
+    apply_call(edit deck, call) catch _ { continue }
     if call is :review(review) {
       date = deck.date_at(review.at) catch _ { return false }
       if date == today { accepted.add(review.id) }
@@ -196,7 +207,7 @@ pub fn set_aside_item_waits(edit deck: Deck, between: [Call], last: Review) -> B
     invariant deck.items.get(last.id) is some(found) and found == Item { ..was, group: found.group }
 
     if call is :bring_back(ids) | :remove(ids) and ids.has(last.id) { return true }
-    make(edit deck, call) catch _ { continue }
+    apply_call(edit deck, call) catch _ { continue }
   }
 
   found = deck.items.get(last.id) else return false
@@ -215,7 +226,7 @@ pub fn nothing_is_set_aside_unasked(edit deck: Deck, call: Call, id: Text) -> Bo
 
   was = copy (deck.items.get(id) else Item {})
   if was.set_aside is not none { return true }
-  make(edit deck, call) catch _ {}
+  apply_call(edit deck, call) catch _ {}
   found = deck.items.get(id) else return true
   reason = found.set_aside else return true
   match call {
@@ -231,11 +242,15 @@ pub fn nothing_is_set_aside_unasked(edit deck: Deck, call: Call, id: Text) -> Bo
   }
 }
 
-fn make(edit deck: Deck, call: Call) {
+// Makes any one call on a deck. The rules about a list of calls rest on these claims, which say
+// what no call can do to a day, even if it's refused.
+fn apply_call(edit deck: Deck, call: Call) {
+  // A day's log loses nothing, unless the call forgets that day.
   claim every day: Date {
     (call is :forget_logs_before(date) and date > day) or deck.log(day).extends((old deck).log(day))
   }
 
+  // A group that has used its turn doesn't get it back, unless the call forgets that day.
   claim every day: Date {
     (call is :forget_logs_before(date) and date > day) or every group: Text {
       if (old deck).log(day).has_used(group, old deck.items) {
@@ -244,6 +259,7 @@ fn make(edit deck: Deck, call: Call) {
     }
   }
 
+  // A day doesn't go over the daily limit. If the limit has been lowered, it goes no further over.
   claim every day: Date {
     deck.log(day).reviewed.size
       <= max(old deck.settings.daily_limit, (old deck).log(day).reviewed.size)
